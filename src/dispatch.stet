@@ -1,0 +1,144 @@
+// Dispatches one interval's bids in merit order.
+part dispatch_proofs
+
+// The upper bound is far beyond any power system, and keeps totals from overflowing.
+pub type Megawatts = Int where 0 <= it <= 1_000_000_000
+
+// The price of a megawatt-hour, which may be negative.
+pub type Price = Decimal(2)
+
+pub type UnitNumber = Int where it >= 1
+
+pub data Block { mw: Megawatts, price: Price }
+
+// A unit as it stands when bidding has closed. Its bid is none if it has tripped.
+pub data Unit { number: UnitNumber, capacity: Megawatts, bid: List<Block>? }
+
+// A block, and the unit that offered it.
+pub data Offer { unit: UnitNumber, mw: Megawatts, price: Price }
+
+// An offer, and how much of it is dispatched.
+pub data Award { offer: Offer, used: Megawatts }
+
+pub data Dispatch {
+  awards: List<Award>,  // in merit order
+  outputs: List<Int>,   // the megawatts for each unit, in the order that the units were given
+  shortfall: Int,
+  clearing_price: Price?,  // none if nothing is dispatched
+}
+
+pub spec fn offered(unit: Unit) -> Int {
+  blocks = unit.bid else return 0
+  blocks.sum(block => block.mw)
+}
+
+pub spec fn have_distinct_numbers(units: [Unit]) -> Bool {
+  every i in 0..units.size {
+    every j in 0..i { units[i].number != units[j].number }
+  }
+}
+
+spec fn offers_of(unit: Unit) -> [Offer] {
+  blocks = unit.bid else return []
+  blocks.map(block => Offer { unit: unit.number, mw: block.mw, price: block.price })
+}
+
+spec fn all_offers(units: [Unit]) -> [Offer] { units.flat_map(unit => offers_of(unit)) }
+
+spec fn awarded_to(awards: [Award], unit: UnitNumber) -> Int {
+  awards.sum(award => if award.offer.unit == unit { award.used } else { 0 })
+}
+
+spec fn outranks(a: Offer, b: Offer) -> Bool {
+  a.price < b.price or (a.price == b.price and a.unit < b.unit)
+}
+
+pub fn dispatch(units: [Unit], demand: Megawatts) -> Dispatch {
+  proved require have_distinct_numbers(units)
+
+  // Demand is met exactly, and a shortfall is only what nobody offered.
+  claim result.outputs.sum() + result.shortfall == demand
+  claim result.shortfall == max(0, demand - units.sum(unit => offered(unit)))
+
+  // Every block of every online unit is ranked, and none is used while a better one has room.
+  claim is_permutation(result.awards.map(award => award.offer), all_offers(units))
+  claim every award in result.awards { award.used <= award.offer.mw }
+  claim every taken in result.awards {
+    every better in result.awards {
+      if taken.used > 0 and outranks(better.offer, taken.offer) { better.used == better.offer.mw }
+    }
+  }
+
+  // A unit produces what its blocks were awarded, which is nothing if it has tripped.
+  claim result.outputs.size == units.size
+  claim every i, unit in units { result.outputs[i] == awarded_to(result.awards, unit.number) }
+
+  claim every i, unit in units { 0 <= result.outputs[i] <= offered(unit) }
+  claim every i, unit in units {
+    if unit.bid is none { result.outputs[i] == 0 }
+  }
+
+  // The price is that of a block in use, and no unit has to sell for less than it asked.
+  claim match result.clearing_price {
+    some(price) => any award in result.awards { award.used > 0 and award.offer.price == price }
+    none => result.shortfall == demand
+  }
+
+  claim every award in result.awards {
+    if award.used > 0 {
+      result.clearing_price is some(price) and award.offer.price <= price
+    }
+  }
+
+  awards = fill(merit_order(units), demand)
+  proof awards_are_shared_out(units, awards)
+
+  Dispatch {
+    awards,
+    outputs: units.map(unit => output_of(awards, unit.number)),
+    shortfall: demand - awards.sum(award => award.used),
+    clearing_price: awards.last_where(award => award.used > 0)?.offer.price,
+  }
+}
+
+fn Unit.offers(self) -> List<Offer> {
+  claim result == offers_of(self)
+
+  blocks = @bid else return []
+  blocks.map(block => Offer { unit: @number, mw: block.mw, price: block.price })
+}
+
+// The sort is stable, so a unit's blocks at one price stay in the order that it bid them.
+fn merit_order(units: [Unit]) -> List<Offer> {
+  claim is_permutation(result, all_offers(units))
+  claim every i in 0..result.size {
+    every j in 0..i { not outranks(result[i], result[j]) }
+  }
+
+  units.flat_map(unit => unit.offers()).sorted_by(offer => (offer.price, offer.unit))
+}
+
+// Uses each offer in turn until the demand is met.
+fn fill(offers: [Offer], demand: Megawatts) -> List<Award> {
+  claim result.map(award => award.offer) == offers
+  claim every award in result { award.used <= award.offer.mw }
+  claim result.sum(award => award.used) == min(demand, offers.sum(offer => offer.mw))
+  claim every i in 0..result.size {
+    every j in 0..i { result[i].used == 0 or result[j].used == result[j].offer.mw }
+  }
+
+  var awards = List<Award>(), unmet = demand
+  for offer in offers {
+    used = min(offer.mw, unmet)
+    awards.push(Award { offer, used })
+    unmet -= used
+  }
+
+  awards
+}
+
+fn output_of(awards: [Award], unit: UnitNumber) -> Int {
+  claim result == awarded_to(awards, unit)
+
+  awards.sum(award => if award.offer.unit == unit { award.used } else { 0 })
+}

@@ -1,0 +1,72 @@
+fn online(number: UnitNumber, blocks: [(Megawatts, Price)]) -> Unit {
+  Unit { number, capacity: 100, bid: blocks.map(((mw, price)) => Block { mw, price }) }
+}
+
+fn tripped(number: UnitNumber) -> Unit { Unit { number, capacity: 100, bid: none } }
+
+test "the cheapest blocks are used first, and the last one sets the price" {
+  outcome = dispatch([online(1, [(40, 50), (60, 10)]), online(2, [(100, 25.50)])], 130)
+  expect outcome.outputs == [60, 70]
+  expect outcome.awards.map(award => award.used) == [60, 70, 0]
+  expect outcome.shortfall == 0
+  expect outcome.clearing_price == 25.50
+}
+
+test "a tie goes to the lower unit number, wherever that unit is listed" {
+  expect dispatch([online(7, [(50, 20)]), online(3, [(50, 20)])], 60).outputs == [10, 50]
+}
+
+test "a block that isn't used doesn't set the price" {
+  expect dispatch([online(1, [(50, -5), (50, 90)])], 50).clearing_price == -5
+  expect dispatch([online(1, [(50, 20), (0, 90)])], 80).clearing_price == 20
+  expect dispatch([online(1, [(50, 20)])], 0).clearing_price is none
+}
+
+test "what the online units didn't offer is a shortfall" {
+  outcome = dispatch([tripped(1), online(2, [(70, 30)])], 100)
+  expect outcome.outputs == [0, 70]
+  expect outcome.shortfall == 30
+  expect dispatch([tripped(1)], 100).shortfall == 100
+  expect dispatch([], 100).shortfall == 100
+}
+
+// These ranges are small, so that ties and exact fits are common.
+type SmallQuantity = Int where 0 <= it <= 4
+type SmallPrice = Int where -1 <= it <= 2
+type SmallDemand = Int where 0 <= it <= 40
+
+test "matches buying one megawatt at a time" (
+  bids: List<List<(SmallQuantity, SmallPrice)>?>,
+  demand: SmallDemand,
+) {
+  // The units are listed from the highest number down.
+  var units = List<Unit>(), for_sale = List<(Int, Int, Int)>()
+  for index, bid in bids {
+    number = bids.size - index
+    blocks = bid else {
+      units.push(tripped(number))
+      continue
+    }
+
+    units.push(online(number, blocks.map(((mw, cents)) => (mw, Price.units(cents)))))
+    for (mw, cents) in blocks { for_sale.grow_by(mw, (cents, number, index)) }
+  }
+
+  var outputs = List.filled(units.size, 0), shortfall = 0
+  var price: Price? = none
+  for _ in 0..demand {
+    best = for_sale.find_min_by(megawatt => megawatt) else {
+      shortfall += 1
+      continue
+    }
+
+    (cents, _, index) = for_sale.remove(best)
+    outputs[index] += 1
+    price = Price.units(cents)
+  }
+
+  outcome = dispatch(units, demand)
+  expect outcome.outputs == outputs
+  expect outcome.shortfall == shortfall
+  expect outcome.clearing_price == price
+}
