@@ -25,11 +25,21 @@ pub data Dispatch {
   outputs: List<Int>,   // the megawatts for each unit, in the order that the units were given
   shortfall: Int,
   clearing_price: Price?,  // none if nothing is dispatched
+  reserve: Reserve,
 }
+
+// The unused capacity of the online units, and the capacity of the largest of them.
+pub data Reserve { spare: Int, largest_unit: Megawatts }
+
+pub fn Reserve.is_short(self) -> Bool { @spare < @largest_unit }
 
 pub spec fn offered(unit: Unit) -> Int {
   blocks = unit.bid else return 0
   blocks.sum(block => block.mw)
+}
+
+spec fn online_capacity(units: [Unit]) -> Int {
+  units.sum(unit => if unit.bid is none { 0 } else { unit.capacity })
 }
 
 pub spec fn have_distinct_numbers(units: [Unit]) -> Bool {
@@ -90,15 +100,35 @@ pub fn dispatch(units: [Unit], demand: Megawatts) -> Dispatch {
     }
   }
 
+  // An interval is flagged exactly when losing some online unit would leave too little capacity to
+  // carry what's dispatched.
+  claim result.reserve.spare == online_capacity(units) - result.outputs.sum()
+  claim result.reserve.is_short() == any lost in units {
+    lost.bid is not none and online_capacity(units) - lost.capacity < result.outputs.sum()
+  }
+
   awards = fill(merit_order(units), demand)
   proof awards_are_shared_out(units, awards)
 
+  served = awards.sum(award => award.used)
   Dispatch {
     awards,
     outputs: units.map(unit => output_of(awards, unit.number)),
-    shortfall: demand - awards.sum(award => award.used),
+    shortfall: demand - served,
     clearing_price: awards.last_where(award => award.used > 0)?.offer.price,
+    reserve: reserve(units, served),
   }
+}
+
+fn reserve(units: [Unit], served: Int) -> Reserve {
+  claim result.spare == online_capacity(units) - served
+  claim every unit in units { unit.bid is none or unit.capacity <= result.largest_unit }
+  claim result.largest_unit == 0 or any unit in units {
+    unit.bid is not none and unit.capacity == result.largest_unit
+  }
+
+  capacities = units.filter(unit => unit.bid is not none).map(unit => unit.capacity)
+  Reserve { spare: capacities.sum() - served, largest_unit: capacities.max() else 0 }
 }
 
 fn Unit.offers(self) -> List<Offer> {

@@ -30,6 +30,24 @@ test "what the online units didn't offer is a shortfall" {
   expect dispatch([], 100).shortfall == 100
 }
 
+test "the spare capacity has to cover the largest online unit" {
+  units = [online(1, [(100, 10)]), Unit { ..online(2, [(60, 20)]), capacity: 60 }]
+  expect dispatch(units, 60).reserve == Reserve { spare: 100, largest_unit: 100 }
+  expect not dispatch(units, 60).reserve.is_short()
+  expect dispatch(units, 61).reserve.is_short()
+}
+
+test "a tripped unit gives no reserve and needs none" {
+  units = [Unit { ..tripped(1), capacity: 900 }, online(2, [(100, 10)]), online(3, [(100, 10)])]
+  expect dispatch(units, 50).reserve == Reserve { spare: 150, largest_unit: 100 }
+  expect not dispatch([tripped(1)], 50).reserve.is_short()
+}
+
+test "capacity that an online unit didn't offer is spare" {
+  outcome = dispatch([online(1, [(30, 10)]), online(2, [])], 50)
+  expect outcome.reserve == Reserve { spare: 170, largest_unit: 100 }
+}
+
 // These ranges are small, so that ties and exact fits are common.
 type SmallQuantity = Int where 0 <= it <= 4
 type SmallPrice = Int where -1 <= it <= 2
