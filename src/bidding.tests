@@ -1,0 +1,56 @@
+const window = Window { interval: 2, length_ms: 500 }
+const player = Player { number: 7, capacity_mw: 100, command: ["agent"] }
+
+fn did(action: Action, after_ms: Int = 10) -> Event { Event { unit: 7, after_ms, action } }
+fn wrote(line: Str, after_ms: Int = 10) -> Event { did(:wrote(line), after_ms) }
+
+fn verdict(events: [Event]) -> Text {
+  match standing(window, player, events) {
+    :bid(bid) => "{bid.blocks.sum(block => block.mw)} MW"
+    :tripped(trip) => "{trip.reason}: {trip.detail}"
+  }
+}
+
+test "a bid may be for anything up to the unit's capacity" {
+  expect verdict([wrote("bid 2 60@20 40@30")]) == "100 MW"
+  expect verdict([wrote(""), wrote("bid 2"), wrote(" ")]) == "0 MW"
+  expect verdict([wrote("bid 2 60@20 41@30")])
+    == "garbled: it bid 101 MW, but its capacity is 100 MW"
+}
+
+test "an agent that hasn't finished a bid by the deadline is silent" {
+  expect verdict([wrote("bid 2 5@1", after_ms: 500)]) == "5 MW"
+  expect verdict([wrote("bid 2 5@1", after_ms: 501)]) == "silent: no bid within 500 ms"
+  expect verdict([did(:unfinished("bid 2 5@1"))]) == "silent: no bid within 500 ms"
+  expect verdict([]) == "silent: no bid within 500 ms"
+}
+
+test "a late bid neither stands in for this interval's nor spoils it" {
+  late = wrote(each("bid 1 90@1", "bid 1 rubbish"))
+  expect verdict([late]) == "silent: no bid within 500 ms"
+  expect verdict([late, wrote("bid 2 5@1")]) == "5 MW"
+  expect late_for(window, late) == 1
+  expect late_for(window, wrote("bid 2 5@1", after_ms: 501)) == 2
+  expect late_for(window, wrote("bid 2 5@1", after_ms: 500)) is none
+}
+
+test "a garbled answer trips the unit, even beside a good bid" {
+  bid = wrote("bid 2 5@1")
+  expect verdict([wrote("hello"), bid]) == "garbled: not a bid for this interval: hello"
+  expect verdict([bid, wrote("bid 3 5@1")]) == "garbled: not a bid for this interval: bid 3 5@1"
+  expect verdict([wrote("bid 2 5@x"), bid]) == "garbled: unreadable block: bid 2 5@x"
+  expect verdict([bid, bid]) == "garbled: it bid twice"
+  expect verdict([bid, did(:flooded)]) == "garbled: it wrote too much, and was stopped"
+}
+
+test "a crash trips the unit, even after it has bid" {
+  expect verdict([wrote("bid 2 5@1"), did(:ended("it exited with code 1"))])
+    == "crashed: it exited with code 1"
+}
+
+test "what other agents do makes no difference" (before: List<Event>, after: List<Event>) {
+  events = before.filter(event => event.unit != 7)
+    + [wrote("bid 2 5@1")]
+    + after.filter(event => event.unit != 7)
+  expect verdict(events) == "5 MW"
+}
