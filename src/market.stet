@@ -1,0 +1,76 @@
+// Works out an interval's result from what the agents did. It uses no port, so a live game and a
+// replay can't come to different results.
+import ./bidding { Event, Standing, Window }
+import ./dispatch { Dispatch, Unit, UnitNumber }
+import ./game { Game, Interval, Player }
+import ./protocol { Forecast, Instruction }
+
+pub data LateBid { unit: UnitNumber, for_interval: Interval, after_ms: Int }
+
+// `standings` and `instructions` have an item for each unit, in the game file's order.
+pub data Outcome {
+  forecast: Forecast,
+  standings: List<(UnitNumber, Standing)>,
+  late_bids: List<LateBid>,
+  dispatch: Dispatch,
+  instructions: List<Instruction>,
+}
+
+pub fn clear(game: Game, forecast: Forecast, events: [Event]) -> Outcome {
+  // The instructions, and not just the dispatch behind them, meet the demand.
+  claim result.instructions.sum(instruction => instruction.mw) + result.dispatch.shortfall
+    == forecast.demand
+
+  claim result.forecast == forecast
+  claim result.standings.size == game.units.size, result.instructions.size == game.units.size
+  claim every i, player in game.units {
+    (unit, standing) = result.standings[i]
+    instruction = result.instructions[i]
+    unit == player.number
+      and instruction.unit == player.number
+      and instruction.interval == forecast.interval
+      and 0 <= instruction.mw <= player.capacity_mw
+      and (standing is :tripped(_)) == (instruction.trip is not none)
+      and (standing is :bid(_) or instruction.mw == 0)
+  }
+
+  window = Window { interval: forecast.interval, length_ms: game.bid_window_ms }
+  var standings = List<(UnitNumber, Standing)>(), units = List<Unit>()
+  for player in game.units {
+    standing = bidding.standing(window, player, events)
+    units.push(unit_of(player, standing))
+    standings.push((player.number, standing))
+  }
+
+  plan = dispatch.dispatch(units, forecast.demand)
+  instructions = List.filled_by(units.size, i => Instruction {
+    interval: forecast.interval,
+    unit: units[i].number,
+    mw: plan.outputs[i],
+    clearing_price: plan.clearing_price,
+    trip: if standings[i].1 is :tripped(trip) { trip.reason } else { none },
+  })
+
+  Outcome {
+    forecast,
+    standings,
+    late_bids: late_bids(window, events),
+    dispatch: plan,
+    instructions,
+  }
+}
+
+fn unit_of(player: Player, standing: Standing) -> Unit {
+  Unit {
+    number: player.number,
+    capacity: player.capacity_mw,
+    bid: if standing is :bid(bid) { bid.blocks } else { none },
+  }
+}
+
+fn late_bids(window: Window, events: [Event]) -> List<LateBid> {
+  events.filter_map(event => {
+    for_interval = try bidding.late_for(window, event)
+    LateBid { unit: event.unit, for_interval, after_ms: event.after_ms }
+  })
+}
