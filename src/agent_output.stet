@@ -1,0 +1,41 @@
+// Splits one agent's output into lines, and keeps a runaway agent from filling memory or the disk.
+import ./bidding { Action }
+
+// What an agent may write in one interval, not counting line feeds.
+const max_bytes = 64 << 10
+const max_lines = 1000
+
+pub type AgentOutput { line: List<u8> = [], bytes: Size = 0, lines: Size = 0 }
+
+pub fn AgentOutput.new() -> AgentOutput { AgentOutput {} }
+
+// A line that's still unfinished carries over, and counts against the new interval.
+pub fn AgentOutput.start_interval(edit self) {
+  @bytes = @line.size
+  @lines = 0
+}
+
+// Returns the lines that this chunk finishes, followed by `:flooded` if it passes a limit.
+pub fn AgentOutput.add(edit self, chunk: [u8]) -> List<Action> {
+  var actions = List<Action>(), rest = chunk
+  while not rest.is_empty() {
+    (piece, after) = rest.cut('\n')
+    if @lines == max_lines or @bytes + piece.size > max_bytes {
+      actions.push(:flooded)
+      break
+    }
+
+    @bytes += piece.size
+    @line.extend(piece)
+    rest = after else break
+    actions.push(:wrote(@line.utf8_lossy()))
+    @line.clear()
+    @lines += 1
+  }
+
+  actions
+}
+
+pub fn AgentOutput.unfinished(self) -> Action? {
+  if @line.is_empty() { none } else { :unfinished(@line.utf8_lossy()) }
+}
