@@ -1,0 +1,85 @@
+import exec { FakeExec, FakeStreams, Script, ScriptStep, Scripts }
+import sim
+
+with Exec, Scripts = FakeExec.new(), Net = FakeStreams.new()
+
+// Makes a unit for each script, numbered from 1. An agent exits after its last step.
+fn processes_for(scripts: [List<ScriptStep>]) -> AgentProcesses {
+  sim.set_max_delay(0ms)  // These tests compare exact times.
+
+  var players = List<Player>()
+  for index, steps in scripts {
+    Exec.register("agent{index}", Script { steps })
+    players.push(Player { number: index + 1, capacity_mw: 100, command: ["agent{index}"] })
+  }
+
+  AgentProcesses.new(players)
+}
+
+fn collect(interval: game.Interval) -> List<Event> {
+  :ok(events) = Agents.collect_bids(Forecast { interval, demand: 80 }, 500) else panic("canceled")
+  events
+}
+
+fn answer(line: Str, delay: Duration) -> List<ScriptStep> {
+  [:read_until("forecast"), :sleep(delay), :stdout(line), :read_to_end]
+}
+
+test "agents think at the same time, and the window runs in full" {
+  began = Clock.monotonic()
+  with Agents = processes_for([answer("one\n", 400ms), answer("two\n", 300ms)]) {
+    expect collect(1) == [
+      Event { unit: 2, after_ms: 300, action: :wrote("two") },
+      Event { unit: 1, after_ms: 400, action: :wrote("one") },
+    ]
+  }
+
+  expect Clock.monotonic() - began == 500ms
+}
+
+test "a slow agent keeps running, and its answer arrives in the next interval" {
+  with Agents = processes_for([answer("slow\n", 600ms), answer("no line feed", 0s)]) {
+    unfinished = Event { unit: 2, after_ms: 500, action: :unfinished("no line feed") }
+    expect collect(1) == [unfinished]
+    expect collect(2) == [Event { unit: 1, after_ms: 100, action: :wrote("slow") }, unfinished]
+  }
+
+  expect Exec.calls.size == 2
+}
+
+test "an agent that crashes or floods is started again for the next interval" {
+  (steps, action) = each<(List<ScriptStep>, Action)>(
+    ([:sleep(499ms)], :ended("it exited with code 0")),
+    ([:sleep(499ms), :stdout("x".repeat(70_000)), :sleep(1h)], :flooded),
+  )
+  with Agents = processes_for([answer("back\n", 5ms)]) {
+    Exec.register_once("agent0", Script { steps })
+    expect collect(1) == [Event { unit: 1, after_ms: 499, action }]
+    expect collect(2) == [Event { unit: 1, after_ms: 5, action: :wrote("back") }]
+  }
+
+  expect Exec.stdin_of(1) == "unit 1 100\nforecast 2 80\n"
+}
+
+test "a program that can't be run has ended" {
+  with Agents = processes_for([[]]) {
+    Exec.register("agent0", Script { runnable: false })
+    expect collect(1)
+      == [Event { unit: 1, after_ms: 0, action: :ended("its program is missing or can't be run") }]
+  }
+}
+
+test "each agent gets only its own instruction, and one that won't exit is killed" {
+  var processes = processes_for([[:read_to_end], [:read_to_end, :sleep(1h)]])
+  with Agents = edit processes {
+    _ = collect(1)
+    Agents.instruct(Instruction { interval: 1, unit: 2, mw: 80, clearing_price: 9, trip: none })
+  }
+
+  grace = each(10ms, 2s, 1m)
+  began = Clock.monotonic()
+  processes.finish(grace)
+  expect Clock.monotonic() - began == grace + 1ms  // It also waits to see the killed agent end.
+  expect Exec.stdin_of(0) == "unit 1 100\nforecast 1 80\n"
+  expect Exec.stdin_of(1) == "unit 2 100\nforecast 1 80\ndispatch 1 80 9.00 online\n"
+}
