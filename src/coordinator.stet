@@ -1,0 +1,29 @@
+// Plays a game, one interval after another.
+import error
+import ./agents { Agents }
+import ./game { Game }
+import ./market { Outcome }
+import ./protocol { Forecast }
+import ./report { Report }
+
+pub fn play(game: Game) {
+  for index, demand in game.demand_mw {
+    play_interval(game, Forecast { interval: index + 1, demand })
+  }
+}
+
+fn play_interval(game: Game, forecast: Forecast) {
+  // No instruction goes out until every unit's bid or trip has been declared.
+  claim before Agents.instruct(_) {
+    every player in game.units {
+      Report.bid(forecast.interval, player.number) called
+        or Report.trip(forecast.interval, player.number) called
+    }
+  }
+
+  :ok(events) = Agents.collect_bids(forecast, game.bid_window_ms)
+    else fail error.other("interval {forecast.interval} was interrupted")
+  outcome = market.clear(game, forecast, events)
+  report.declare(outcome)
+  for instruction in outcome.instructions { Agents.instruct(instruction) }
+}

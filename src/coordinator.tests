@@ -1,0 +1,86 @@
+import exec { FakeExec, FakeStreams, Script, ScriptStep, Scripts }
+import system
+import ./agents { AgentProcesses }
+import ./game { Player }
+import ./report { PrintedReport }
+
+with Exec, Scripts = FakeExec.new(), Net = FakeStreams.new()
+with Console = system.FakeStdout.new(), Report = PrintedReport {}
+
+// How an agent behaves, and the status that this earns it.
+table Conduct      | status: Str {
+  prompt           | "online"
+  slow             | "online"
+  silent           | "silent"
+  late             | "silent"
+  garbled          | "garbled"
+  crashes          | "crashed"
+  bids_and_crashes | "crashed"
+}
+
+// The window is 500 ms.
+fn Conduct.steps(self, interval: Int, bid: Str) -> List<ScriptStep> {
+  forecast = ScriptStep.read_until("forecast {interval}")
+  match self {
+    :prompt => [forecast, :stdout(bid)]
+    :slow => [forecast, :sleep(400ms), :stdout(bid)]
+    :silent | :crashes => [forecast]
+    :late => [forecast, :sleep(550ms), :stdout(bid)]
+    :garbled => [forecast, :stdout("bid {interval} lots\n")]
+    :bids_and_crashes => [forecast, :stdout(bid), :sleep(100ms)]
+  }
+}
+
+// Sets up a two-interval game in which each agent behaves as given, and then bids promptly. A lower
+// unit number bids a lower price.
+fn game_with(conducts: [Conduct]) -> Game {
+  var units = List<Player>()
+  for index, conduct in conducts {
+    number = index + 1
+    first = conduct.steps(1, "bid 1 100@{number}\n")
+    second = Conduct.prompt.steps(2, "bid 2 100@{number}\n") + [:read_to_end]
+    if conduct.status == "crashed" {
+      Exec.register_once("agent{number}", Script { steps: first, code: 1 })
+      Exec.register("agent{number}", Script { steps: second })
+    } else {
+      Exec.register("agent{number}", Script { steps: first + second })
+    }
+
+    units.push(Player { number, capacity_mw: 100, command: ["agent{number}"] })
+  }
+
+  Game { bid_window_ms: 500, demand_mw: [150, 250], units }
+}
+
+test "every agent's bid or trip comes before any instruction" (conducts: [Conduct; 3]) {
+  three_units = game_with(conducts)
+  with Agents = AgentProcesses.new(three_units.units) {
+    play(three_units)
+
+    expect Agents.instruct.calls.size == 6
+    expect before Agents.instruct(instruction) {
+      every unit in 1..=3 {
+        Report.bid(instruction.interval, unit) called
+          or Report.trip(instruction.interval, unit) called
+      }
+    }
+  }
+}
+
+test "a trip lasts for one interval, and the other units make up for it" (conducts: [Conduct; 3]) {
+  var expected = List<Text>(), unmet = 150
+  for conduct in conducts {
+    mw = if conduct.status == "online" { min(100, unmet) } else { 0 }
+    unmet -= mw
+    expected.push("{mw} {conduct.status}")
+  }
+
+  three_units = game_with(conducts)
+  with Agents = AgentProcesses.new(three_units.units) {
+    play(three_units)
+
+    sent = Agents.instruct.calls.map(call => call.args.instruction)
+    expect sent.map(instruction => "{instruction.mw} {instruction.trip?.name else "online"}")
+      == expected + ["100 online", "100 online", "50 online"]
+  }
+}

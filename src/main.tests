@@ -1,0 +1,82 @@
+// These tests run the real main on a simulated machine, with scripted agents.
+import exec { Script }
+import server/scenarios { CommandResult, run_command }
+
+with scenarios
+
+const game_json = `{"bid_window_ms": 500, "demand_mw": [80, 120], "units": [`
+  + `{"number": 1, "capacity_mw": 100, "command": ["coal"]},`
+  + `{"number": 2, "capacity_mw": 100, "command": ["gas", "--team", "b"]}]}`
+
+// Coal answers the first forecast too late, and gas garbles its answer to the second.
+fn with_game(scene: fn()) {
+  files: [(Str, [u8])] = [("game.json", game_json), ("bad.json", `{"bid_window_ms": 0}`)]
+  scenarios.run(main, autostart: false, files: files, () => {
+    Exec.register("coal", Script {
+      steps: [
+        :read_until("forecast 2"),
+        :stdout("bid 1 100@20\nbid 2 60@20 40@35.5\n"),
+        :read_to_end,
+      ],
+    })
+
+    Exec.register("gas", Script {
+      steps: [
+        :read_until("forecast 1"),
+        :stdout("bid 1 100@40\n"),
+        :read_until("forecast 2"),
+        :stdout("oops\n"),
+        :read_to_end,
+      ],
+    })
+
+    scene()
+  })
+}
+
+fn without_timings(log: Str) -> Text {
+  log.lines().map(line => line.cut_text(" after_ms=").0).join("\n")
+}
+
+test "a game is played and logged" {
+  with_game(() => {
+    result = run_command("run game.json")
+    expect result.exit_code == 0
+    expect result.stderr == ""
+    expect without_timings(result.stdout) == """
+      warn: trip interval=1 unit=1 reason=silent detail="no bid within 500 ms"
+      info: bid interval=1 unit=2 offered_mw=100
+      info: block interval=1 unit=2 price=40.00 offered_mw=100 used_mw=80
+      info: dispatch interval=1 unit=1 mw=0
+      info: dispatch interval=1 unit=2 mw=80
+      warn: cleared interval=1 demand_mw=80 shortfall_mw=0 price=40.00 spare_mw=20 largest_unit_mw=100 reserve=short
+      info: bid interval=2 unit=1 offered_mw=100
+      warn: trip interval=2 unit=2 reason=garbled detail="not a bid for this interval: oops"
+      warn: late interval=2 unit=1 for_interval=1
+      info: block interval=2 unit=1 price=20.00 offered_mw=60 used_mw=60
+      info: block interval=2 unit=1 price=35.50 offered_mw=40 used_mw=40
+      info: dispatch interval=2 unit=1 mw=100
+      info: dispatch interval=2 unit=2 mw=0
+      warn: cleared interval=2 demand_mw=120 shortfall_mw=20 price=35.50 spare_mw=0 largest_unit_mw=100 reserve=short
+      """
+
+    expect Exec.calls == [["coal"], ["gas", "--team", "b"]]
+    expect Exec.stdin_of(0).lines() == [
+      "unit 1 100",
+      "forecast 1 80",
+      "dispatch 1 0 40.00 silent",
+      "forecast 2 120",
+      "dispatch 2 100 35.50 online",
+    ]
+  })
+}
+
+test "a game file that can't be used starts no agent" {
+  with_game(() => {
+    expect run_command("run x.json")
+      == CommandResult { exit_code: 2, stderr: "coordinator: \"x.json\": no such file or folder\n" }
+    bad = run_command("run bad.json")
+    expect bad.exit_code == 2 and bad.stderr.contains("bid_window_ms")
+    expect Exec.calls.is_empty()
+  })
+}
