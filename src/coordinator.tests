@@ -5,6 +5,7 @@ import ./game { Player }
 import ./report { PrintedReport }
 
 with Exec, Scripts = FakeExec.new(), Net = FakeStreams.new()
+with Fs, Disk, FileInfo, FileControl = system.FakeDisk.new()
 with Console = system.FakeStdout.new(), Report = PrintedReport {}
 
 // How an agent behaves, and the status that this earns it.
@@ -55,7 +56,7 @@ fn game_with(conducts: [Conduct]) -> Game {
 test "every agent's bid or trip comes before any instruction" (conducts: [Conduct; 3]) {
   three_units = game_with(conducts)
   with Agents = AgentProcesses.new(three_units.units) {
-    play(three_units)
+    play(three_units, Recorder.create("game.jsonl", three_units))
 
     expect Agents.instruct.calls.size == 6
     expect before Agents.instruct(instruction) {
@@ -77,7 +78,7 @@ test "a trip lasts for one interval, and the other units make up for it" (conduc
 
   three_units = game_with(conducts)
   with Agents = AgentProcesses.new(three_units.units) {
-    play(three_units)
+    play(three_units, Recorder.create("game.jsonl", three_units))
 
     sent = Agents.instruct.calls.map(call => call.args.instruction)
     expect sent.map(instruction => "{instruction.mw} {instruction.trip?.name else "online"}")

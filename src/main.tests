@@ -1,6 +1,6 @@
 // These tests run the real main on a simulated machine, with scripted agents.
 import exec { Script }
-import server/scenarios { CommandResult, run_command }
+import server/scenarios { CommandResult, read_file, run_command }
 
 with scenarios
 
@@ -40,7 +40,7 @@ fn without_timings(log: Str) -> Text {
 
 test "a game is played and logged" {
   with_game(() => {
-    result = run_command("run game.json")
+    result = run_command("run game.json --record r.jsonl")
     expect result.exit_code == 0
     expect result.stderr == ""
     expect without_timings(result.stdout) == """
@@ -73,10 +73,33 @@ test "a game is played and logged" {
 
 test "a game file that can't be used starts no agent" {
   with_game(() => {
-    expect run_command("run x.json")
+    expect run_command("run x.json --record r.jsonl")
       == CommandResult { exit_code: 2, stderr: "coordinator: \"x.json\": no such file or folder\n" }
-    bad = run_command("run bad.json")
+    bad = run_command("run bad.json --record r.jsonl")
     expect bad.exit_code == 2 and bad.stderr.contains("bid_window_ms")
+    expect Exec.calls.is_empty()
+  })
+}
+
+test "the recording has what each agent wrote and was told" {
+  with_game(() => {
+    expect run_command("run game.json --record r.jsonl").exit_code == 0
+    lines = (read_file("r.jsonl") else panic("there's no recording")).lines()
+    expect lines.size == 3
+    expect json.decode<recording.Header>(lines[0]).game == game.parse(game_json)
+
+    second = json.decode<recording.Round>(lines[2])
+    expect second.events.map(event => (event.unit, event.action)).sorted_by(pair => pair.0)
+      == [(1, :wrote("bid 1 100@20")), (1, :wrote("bid 2 60@20 40@35.5")), (2, :wrote("oops"))]
+    expect second.instructions.map(instruction => instruction.mw) == [100, 0]
+  })
+}
+
+test "a file is never overwritten by a recording" {
+  with_game(() => {
+    result = run_command("run game.json --record game.json")
+    expect result.exit_code == 2 and result.stderr.contains("exists")
+    expect read_file("game.json") == game_json
     expect Exec.calls.is_empty()
   })
 }
