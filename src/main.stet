@@ -5,6 +5,7 @@ import ./agents { AgentProcesses, Agents }
 import ./coordinator
 import ./game
 import ./recording { Recorder }
+import ./replay
 import ./report { PrintedReport, Report }
 
 // Runs a market game in which agent programs bid for generating units.
@@ -12,6 +13,7 @@ data Options { command: Subcommand }
 
 type Subcommand =
   | run(game: cli.File, RunOptions)  // play a game, and print its log
+  | replay(recording: cli.File)      // rerun a recorded game, and print its log
 
 data RunOptions {
   record: cli.File,  // a new file in which to record the agents' outputs
@@ -24,12 +26,13 @@ fn main() -> u8 {
   options = cli.read<Options>("coordinator") catch e { return cli.report(e) }
   with Report = PrintedReport {} {
     match options.command {
-      :run(game_file, run_options) => run(game_file.path(), run_options.record.path())
+      :run(game_file, run_options) => run_game(game_file.path(), run_options.record.path())
+      :replay(recording_file) => run_replay(recording_file.path())
     }
   }
 }
 
-fn run(game_file: Path, recording_file: Path) -> u8 {
+fn run_game(game_file: Path, recording_file: Path) -> u8 {
   rules = game.parse(io.read(game_file)) catch e {
     return match e {
       io.Error(problem) => io.report(2, "coordinator: {problem}")
@@ -48,4 +51,26 @@ fn run(game_file: Path, recording_file: Path) -> u8 {
 
   processes.finish(grace: Duration.from_ms(rules.bid_window_ms))
   0
+}
+
+fn run_replay(recording_file: Path) -> u8 {
+  claim never uses programs
+
+  findings = replay.replay(recording_file) catch e {
+    return match e {
+      io.Error(problem) => io.report(2, "coordinator: {problem}")
+      replay.Damaged(problem) => io.report(1, "coordinator: {recording_file}: {problem}")
+    }
+  }
+
+  (recorded, planned) = (findings.recorded_intervals, findings.planned_intervals)
+  if recorded < planned {
+    Log.line("coordinator: only {recorded} of {planned} intervals were recorded")
+  }
+
+  for interval in findings.mismatches {
+    Log.line("coordinator: interval {interval}: the recorded instructions differ from the replay's")
+  }
+
+  if findings.mismatches.is_empty() { 0 } else { 1 }
 }

@@ -1,6 +1,6 @@
 // These tests run the real main on a simulated machine, with scripted agents.
 import exec { Script }
-import server/scenarios { CommandResult, read_file, run_command }
+import server/scenarios { CommandResult, read_file, run_command, write_file }
 
 with scenarios
 
@@ -101,5 +101,83 @@ test "a file is never overwritten by a recording" {
     expect result.exit_code == 2 and result.stderr.contains("exists")
     expect read_file("game.json") == game_json
     expect Exec.calls.is_empty()
+  })
+}
+
+// Plays the game, and returns its log and its recording.
+fn play_game() -> (Text, Text) {
+  result = run_command("run game.json --record r.jsonl")
+  expect result.exit_code == 0
+  (result.stdout, read_file("r.jsonl") else panic("there's no recording"))
+}
+
+fn replay_of(recorded: Str) -> CommandResult {
+  write_file("edited.jsonl", recorded)
+  run_command("replay edited.jsonl")
+}
+
+test "a replay prints the game's log again, without starting an agent" {
+  with_game(() => {
+    (log, _) = play_game()
+    expect run_command("replay r.jsonl") == CommandResult { stdout: log }
+    expect Exec.calls.size == 2
+  })
+}
+
+test "a replay works from the agents' outputs, and says if the instructions don't follow" {
+  with_game(() => {
+    (_, recorded) = play_game()
+    result = replay_of(recorded.replace("oops", "bid 2 100@1"))
+    expect result.stdout.contains("dispatch interval=2 unit=2 mw=100\n")
+    expect result.exit_code == 1
+    expect result.stderr
+      == "coordinator: interval 2: the recorded instructions differ from the replay's\n"
+  })
+}
+
+test "a recording that's cut short is replayed as far as it goes" {
+  with_game(() => {
+    (log, recorded) = play_game()
+    first_interval = log.lines()[..6].join("\n") + "\n"
+    expect replay_of(recorded.lines()[..2].join("\n")) == CommandResult {
+      stdout: first_interval,
+      stderr: "coordinator: only 1 of 2 intervals were recorded\n",
+    }
+
+    torn = replay_of(recorded[..recorded.size - 5])
+    expect torn.exit_code == 1 and torn.stdout == first_interval
+    expect torn.stderr.contains("line 3 is damaged")
+  })
+}
+
+test "a recording with an interval out of place is damaged" {
+  with_game(() => {
+    (_, recorded) = play_game()
+    lines = recorded.lines()
+    (edited, complaint) = each(
+      ("{lines[0]}\n{lines[2]}\n", "line 2 is damaged: interval 2 doesn't belong there"),
+      (recorded.replace("[80,120]", "[80]"), "line 3 is damaged: interval 2 doesn't belong there"),
+      ("", "line 1 is damaged: it's missing"),
+    )
+    result = replay_of(edited)
+    expect result.exit_code == 1 and result.stderr.contains(complaint)
+    expect run_command("replay missing.jsonl").exit_code == 2
+  })
+}
+
+test "whatever fails, a replay has all that was logged and all that an agent was told" {
+  with_game(() => {
+    live = simulate(() => run_command("run game.json --record r.jsonl"))
+    replayed = run_command("replay r.jsonl")
+    expect replayed.stdout.starts_with(live.stdout)
+    expect not replayed.stderr.contains("differ")
+    if live.exit_code == 0 { expect replayed == CommandResult { stdout: live.stdout } }
+
+    for child in 0..Exec.calls.size {
+      for line in Exec.stdin_of(child).lines() {
+        ["dispatch", interval, ..] = line.words().list() else continue
+        expect replayed.stdout.contains("cleared interval={interval} ")
+      }
+    }
   })
 }
