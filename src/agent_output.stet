@@ -5,7 +5,15 @@ import ./bidding { Action }
 const max_bytes = 64 << 10
 const max_lines = 1000
 
-pub type AgentOutput { line: List<u8> = [], bytes: Size = 0, lines: Size = 0 }
+// It may write any amount to standard error, but only the end is kept.
+const kept_error_bytes = 2000
+
+pub type AgentOutput {
+  line: List<u8> = [],
+  bytes: Size = 0,
+  lines: Size = 0,
+  errors: List<u8> = [],
+}
 
 pub fn AgentOutput.new() -> AgentOutput { AgentOutput {} }
 
@@ -13,6 +21,7 @@ pub fn AgentOutput.new() -> AgentOutput { AgentOutput {} }
 pub fn AgentOutput.start_interval(edit self) {
   @bytes = @line.size
   @lines = 0
+  @errors.clear()
 }
 
 // Returns the lines that this chunk finishes, followed by `:flooded` if it passes a limit.
@@ -36,6 +45,15 @@ pub fn AgentOutput.add(edit self, chunk: [u8]) -> List<Action> {
   actions
 }
 
-pub fn AgentOutput.unfinished(self) -> Action? {
-  if @line.is_empty() { none } else { :unfinished(@line.utf8_lossy()) }
+pub fn AgentOutput.add_errors(edit self, chunk: [u8]) {
+  @errors.extend(chunk.last_items(kept_error_bytes))
+  if @errors.size > kept_error_bytes { @errors.remove_range(0, @errors.size - kept_error_bytes) }
+}
+
+// Returns what `add` hasn't reported, for when the interval or the agent ends.
+pub fn AgentOutput.leftovers(self) -> List<Action> {
+  var actions = List<Action>()
+  if not @line.is_empty() { actions.push(:unfinished(@line.utf8_lossy())) }
+  if not @errors.is_empty() { actions.push(:stderr(@errors.utf8_lossy())) }
+  actions
 }

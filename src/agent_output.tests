@@ -4,7 +4,7 @@ test "lines are the same wherever the output is cut" {
   var output = AgentOutput.new()
   actions = output.add(bytes[..cut]) + output.add(bytes[cut..])
   expect actions == [:wrote("bid 1 5@1"), :wrote(""), :wrote("café")]
-  expect output.unfinished() == :unfinished("bid 2")
+  expect output.leftovers() == [:unfinished("bid 2")]
 }
 
 test "a line may end in a later interval, and needn't be UTF-8" {
@@ -12,7 +12,7 @@ test "a line may end in a later interval, and needn't be UTF-8" {
   expect output.add("bid 1 ").is_empty()
   output.start_interval()
   expect output.add([0xff, '\n']) == [:wrote("bid 1 \u{fffd}")]
-  expect output.unfinished() is none
+  expect output.leftovers().is_empty()
 }
 
 test "each interval allows 1,000 lines" {
@@ -30,4 +30,13 @@ test "each interval allows 64 KiB, and so does a line that never ends" {
   expect output.add("x".repeat(65_536)).is_empty()
   output.start_interval()
   expect output.add("x") == [:flooded]
+}
+
+test "the end of each interval's standard error is kept" {
+  var output = AgentOutput.new()
+  output.add_errors("x".repeat(70_000))
+  output.add_errors("end")
+  expect output.leftovers() == [:stderr("x".repeat(1997) + "end")]
+  output.start_interval()
+  expect output.leftovers().is_empty()
 }

@@ -83,7 +83,7 @@ fn start(player: Player) -> exec.StartResult {
   options = exec.Start {
     input: :pipe,
     output: :pipe,
-    error: :inherit,
+    error: :pipe,      // If agents shared a stream, one could fill it and hold up the others.
     group: :tree(0s),  // Whatever an agent starts ends with it.
   }
 
@@ -107,8 +107,7 @@ fn AgentProcesses.listen(edit self, window: Duration) -> List<Event> {
   }
 
   for _, agent in @running {
-    action = agent.output.unfinished() else continue
-    events.push(Event { unit: agent.unit, after_ms: elapsed.ms(), action })
+    events.append(agent.events(agent.output.leftovers(), elapsed.ms()))
   }
 
   events
@@ -128,12 +127,13 @@ fn AgentProcesses.handle(edit self, news: children.Event<ProcessId>, after_ms: I
     }
     :exited(id, result) => {
       agent = @running.swap_remove(id) else return []
-      var actions = List<Action>()
-      if agent.output.unfinished() is some(action) { actions.push(action) }
-      actions.push(:ended(describe(result.status)))
-      agent.events(actions, after_ms)
+      agent.events(agent.output.leftovers() + [:ended(describe(result.status))], after_ms)
     }
-    :error(_, _) | :writable(_) => []
+    :error(id, chunk) => {
+      if edit @running.get(id) is some(agent) { agent.output.add_errors(chunk) }
+      []
+    }
+    :writable(_) => []
   }
 }
 

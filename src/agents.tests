@@ -61,6 +61,13 @@ test "an agent that crashes or floods is started again for the next interval" {
   expect Exec.stdin_of(1) == "unit 1 100\nforecast 2 80\n"
 }
 
+test "what an agent wrote before it crashed is kept" {
+  with Agents = processes_for([[:stdout("bid 1"), :stderr("out of coal\n")]]) {
+    expect collect(1).map(event => event.action)
+      == [:unfinished("bid 1"), :stderr("out of coal\n"), :ended("it exited with code 0")]
+  }
+}
+
 test "a program that can't be run has ended" {
   with Agents = processes_for([[]]) {
     Exec.register("agent0", Script { runnable: false })

@@ -12,6 +12,7 @@ pub type Action =
   | unfinished(Text)  // the start of a line that hadn't ended when bidding closed
   | flooded           // wrote more than an interval allows, and was stopped
   | ended(Text)       // stopped running or never started, and how
+  | stderr(Text)      // the end of what it wrote to standard error, which is only logged
 
 // The interval that's open for bids.
 pub data Window { interval: Interval, length_ms: WindowMs }
@@ -68,7 +69,7 @@ fn meaning(window: Window, player: Player, event: Event) -> Meaning {
   match event.action {
     :wrote(line) if line.is_blank() or late_for(window, event) is not none => :nothing
     :wrote(line) => read_bid(window, player, line, event.after_ms)
-    :unfinished(_) => :nothing
+    :unfinished(_) | :stderr(_) => :nothing
     :flooded => :fault(garbled("it wrote too much, and was stopped"))
     :ended(how) => :fault(Trip { reason: :crashed, detail: how })
   }

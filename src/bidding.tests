@@ -43,6 +43,11 @@ test "a garbled answer trips the unit, even beside a good bid" {
   expect verdict([bid, did(:flooded)]) == "garbled: it wrote too much, and was stopped"
 }
 
+test "standard error is neither a bid nor a fault" {
+  expect verdict([did(:stderr("thinking")), wrote("bid 2 5@1")]) == "5 MW"
+  expect verdict([did(:stderr("bid 2 5@1"))]) == "silent: no bid within 500 ms"
+}
+
 test "a crash trips the unit, even after it has bid" {
   expect verdict([wrote("bid 2 5@1"), did(:ended("it exited with code 1"))])
     == "crashed: it exited with code 1"

@@ -12,6 +12,7 @@ pub data Outcome {
   forecast: Forecast,
   standings: List<(UnitNumber, Standing)>,
   late_bids: List<LateBid>,
+  stderr: List<(UnitNumber, Text)>,
   dispatch: Dispatch,
   instructions: List<Instruction>,
 }
@@ -55,6 +56,7 @@ pub fn clear(game: Game, forecast: Forecast, events: [Event]) -> Outcome {
     forecast,
     standings,
     late_bids: late_bids(window, events),
+    stderr: events.filter_map(event => stderr_of(event)),
     dispatch: plan,
     instructions,
   }
@@ -73,4 +75,9 @@ fn late_bids(window: Window, events: [Event]) -> List<LateBid> {
     for_interval = try bidding.late_for(window, event)
     LateBid { unit: event.unit, for_interval, after_ms: event.after_ms }
   })
+}
+
+fn stderr_of(event: Event) -> (UnitNumber, Text)? {
+  :stderr(text) = event.action else return none
+  (event.unit, text)
 }

@@ -25,7 +25,7 @@ pub fn declare(outcome: Outcome) {
   Report.result(outcome)
 }
 
-// Writes the log to standard output, since the agents share standard error.
+// Writes the log to standard output.
 pub data PrintedReport {}
 
 pub PrintedReport is Report {
@@ -47,6 +47,7 @@ pub PrintedReport is Report {
 
   fn result(self, outcome: Outcome) {
     log_late_bids(outcome)
+    log_stderr(outcome)
     log_dispatch(outcome)
     log_summary(outcome)
   }
@@ -59,6 +60,14 @@ fn log_late_bids(outcome: Outcome) {
       ("for_interval", "{late.for_interval}"),
       ("after_ms", "{late.after_ms}"),
     ])
+  }
+}
+
+fn log_stderr(outcome: Outcome) {
+  for (unit, text) in outcome.stderr {
+    for line in text.lines() {
+      log(:info, "stderr", outcome.forecast.interval, [("unit", "{unit}"), ("text", "{line}")])
+    }
   }
 }
 

@@ -42,3 +42,10 @@ test "an agent's text can't pass for part of the log" {
   expect log_of(0, [(1, :wrote("\" mw=9\r\u{1b}[2K"))]).lines()[0]
     == `warn: trip interval=2 unit=1 reason=garbled detail="not a bid for this interval: \x22 mw=9\x0d\x1b[2K"`
 }
+
+test "an agent's standard error is logged a line at a time" {
+  expect log_of(0, [(2, :stderr("line 12\nno such name\n"))]).lines()[2..4] == [
+    `info: stderr interval=2 unit=2 text="line 12"`,
+    `info: stderr interval=2 unit=2 text="no such name"`,
+  ]
+}
