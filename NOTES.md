@@ -21,3 +21,25 @@
    largest unit still online.
 5. No instruction goes out until every agent has bid or been declared tripped.
 6. A replay reaches the same result as the game that it recorded.
+
+## Other rules
+- The clearing price is that of the dearest block in use, even in a shortfall. There's no price cap.
+- A block may be used in part. A block of 0 MW is allowed, and never sets the price.
+- A demand, a capacity or a block is at most 1,000,000,000 MW.
+- A bid is timed when the coordinator reads its line feed, in whole milliseconds. An agent's
+  start-up counts against its first window.
+- A late agent's trip says `silent`, as that's all that is known at the deadline. Its bid is logged
+  as `late` when it arrives, and doesn't affect the next interval. Nothing that arrives after the
+  last interval is logged or recorded.
+- Any exit is a crash, even with code 0 or after a good bid, and so is a program that can't be
+  started. The agent is started again for the next interval. A silent or garbled one keeps running.
+- A crash or a stray line counts against the interval in which it's seen. So an agent that crashes
+  on its instruction is tripped in the next interval.
+- If an agent goes wrong in several ways in one interval, the first is the reason for its trip.
+- An agent that writes over 64 KiB or 1,000 lines to standard output in one interval is tripped as
+  garbled, killed, and started again for the next.
+- After the last interval, agents get one more bid window in which to exit, and are then killed.
+  Whatever an agent started ends with it.
+- Stopping the coordinator kills the agents. The intervals that had closed can still be replayed.
+- The game stops if its recording can't be written. If only the log can't be, as on a full disk, the
+  game goes on and exits with 101, and a replay prints the log.
