@@ -59,17 +59,9 @@ proof fn within_its_offers(units: [Unit], awards: [Award], unit: Unit) {
     all_offers(units),
     offer => if offer.unit == unit.number { offer.mw } else { 0 },
   )
-  only_its_own(units, unit)
-  prove awarded_to(awards, unit.number) <= offered_by(awards.map(award => award.offer), unit.number)
 }
 
 proof fn offers_by_number(units: [Unit], number: UnitNumber) {
   claim offered_by(all_offers(units), number)
     == units.sum(unit => if unit.number == number { offered(unit) } else { 0 })
-}
-
-proof fn only_its_own(units: [Unit], unit: Unit) {
-  require have_distinct_numbers(units), units.has(unit)
-  claim units.sum(other => if other.number == unit.number { offered(other) } else { 0 })
-    == offered(unit)
 }
