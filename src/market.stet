@@ -35,6 +35,15 @@ pub fn clear(game: Game, forecast: Forecast, events: [Event]) -> Outcome {
       and (standing is :bid(_) or instruction.mw == 0)
   }
 
+  // Each unit is judged by this interval's events and the game's own deadline.
+  claim every i, player in game.units {
+    result.standings[i].1 == bidding.standing(
+      Window { interval: forecast.interval, length_ms: game.bid_window_ms },
+      player,
+      events,
+    )
+  }
+
   window = Window { interval: forecast.interval, length_ms: game.bid_window_ms }
   var standings = List<(UnitNumber, Standing)>(), units = List<Unit>()
   for player in game.units {
@@ -42,6 +51,9 @@ pub fn clear(game: Game, forecast: Forecast, events: [Event]) -> Outcome {
     units.push(unit_of(player, standing))
     standings.push((player.number, standing))
   }
+
+  // A bid over capacity is garbled, so no output can be over it.
+  prove every i, player in game.units { dispatch.offered(units[i]) <= player.capacity_mw }
 
   plan = dispatch.dispatch(units, forecast.demand)
   instructions = List.filled_by(units.size, i => Instruction {
