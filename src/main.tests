@@ -135,6 +135,41 @@ test "a replay works from the agents' outputs, and says if the instructions don'
   })
 }
 
+test "a replay reports a change to any part of a recorded instruction" {
+  with_game(() => {
+    (log, recorded) = play_game()
+    coal = `{"interval":2,"unit":1,"mw":100,"clearing_price":35.50}`
+    gas = `{"interval":2,"unit":2,"mw":0,"clearing_price":35.50,"trip":"garbled"}`
+    (from, to) = each<(Text, Text)>(
+      (coal, coal.replace(`"interval":2`, `"interval":1`)),
+      (coal, coal.replace(`"unit":1`, `"unit":3`)),
+      (coal, coal.replace(`"mw":100`, `"mw":99`)),
+      (coal, coal.replace("35.50", "35.51")),
+      (coal, coal.replace(`,"clearing_price":35.50`, "")),
+      (coal, coal.replace("}", `,"trip":"silent"}`)),
+      (gas, gas.replace("garbled", "crashed")),
+      (gas, gas.replace(`,"trip":"garbled"`, "")),
+      (",{gas}", ""),
+      (gas, "{gas},{gas}"),
+    )
+    expect replay_of(recorded.replace(from, to)) == CommandResult {
+      exit_code: 1,
+      stdout: log,
+      stderr: "coordinator: interval 2: the recorded instructions differ from the replay's\n",
+    }
+  })
+}
+
+test "a replay reports every interval that differs" {
+  with_game(() => {
+    (_, recorded) = play_game()
+    expect replay_of(recorded.replace(`"mw":0`, `"mw":1`)).stderr.lines() == [
+      "coordinator: interval 1: the recorded instructions differ from the replay's",
+      "coordinator: interval 2: the recorded instructions differ from the replay's",
+    ]
+  })
+}
+
 test "a recording that's cut short is replayed as far as it goes" {
   with_game(() => {
     (log, recorded) = play_game()
@@ -150,13 +185,14 @@ test "a recording that's cut short is replayed as far as it goes" {
   })
 }
 
-test "a recording with an interval out of place is damaged" {
+test "a recording with an interval out of place or an unknown field is damaged" {
   with_game(() => {
     (_, recorded) = play_game()
     lines = recorded.lines()
     (edited, complaint) = each(
       ("{lines[0]}\n{lines[2]}\n", "line 2 is damaged: interval 2 doesn't belong there"),
       (recorded.replace("[80,120]", "[80]"), "line 3 is damaged: interval 2 doesn't belong there"),
+      (recorded.replace(`"trip"`, `"trap"`), "line 2 is damaged"),
       ("", "line 1 is damaged: it's missing"),
     )
     result = replay_of(edited)

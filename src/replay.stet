@@ -21,6 +21,12 @@ pub Damaged is Shown {
 
 // Declares each interval as the game did, up to the end of the recording or its first damaged line.
 pub fn replay(path: Path) -> Findings {
+  // Every recorded interval is rerun, and is reported exactly if it differs.
+  claim if succeeds { rerun.calls.size == result.recorded_intervals }
+  claim if succeeds {
+    every rerun(_, round) returned agrees { result.mismatches.has(round.interval) == not agrees }
+  }
+
   var input = io.reader(path)
   first_line = input.read_until('\n') else fail Damaged { line: 1, why: "it's missing" }
   game = decode<Header>(first_line, 1).game
@@ -32,6 +38,12 @@ pub fn replay(path: Path) -> Findings {
   }
 
   while input.read_until('\n') is some(line) {
+    invariant every interval in findings.mismatches { interval <= findings.recorded_intervals }
+    invariant every rerun(_, earlier) returned agrees {
+      earlier.interval <= findings.recorded_intervals
+        and findings.mismatches.has(earlier.interval) == not agrees
+    }
+
     interval = findings.recorded_intervals + 1
     round = decode<Round>(line, interval + 1)
     if round.interval != interval or interval > game.demand_mw.size {
@@ -47,6 +59,17 @@ pub fn replay(path: Path) -> Findings {
 
 // Returns whether the round's events lead to the instructions that were recorded.
 fn rerun(game: Game, round: Round) -> Bool {
+  proved require round.interval <= game.demand_mw.size
+
+  // Every part of every instruction counts, including its price and its trip.
+  claim any market.clear(cleared, forecast, events) returned outcome {
+    cleared == game
+      and forecast.interval == round.interval
+      and forecast.demand == game.demand_mw[round.interval - 1]
+      and events == round.events
+      and result == (outcome.instructions == round.instructions)
+  }
+
   forecast = Forecast { interval: round.interval, demand: game.demand_mw[round.interval - 1] }
   outcome = market.clear(game, forecast, round.events)
   report.declare(outcome)
