@@ -61,6 +61,33 @@ test "an agent that crashes or floods is started again for the next interval" {
   expect Exec.stdin_of(1) == "unit 1 100\nforecast 2 80\n"
 }
 
+test "an agent may write up to the limit in every interval" {
+  output = each("\n".repeat(1000), "x".repeat(65_536) + "\n")
+  one_interval: List<ScriptStep> = [:read_until("forecast"), :stdout(output)]
+  with Agents = processes_for([one_interval.repeat(3) + [:read_to_end]]) {
+    for interval in 1..=3 {
+      expect collect(interval).map(event => event.action)
+        == output.lines().map(line => Action.wrote(line))
+    }
+  }
+
+  expect Exec.calls.size == 1
+}
+
+test "standard error is reported only in the interval in which it was written" {
+  with Agents = processes_for([[:stderr("warming up\n"), :read_to_end]]) {
+    expect collect(1).map(event => event.action) == [:stderr("warming up\n")]
+    expect collect(2).is_empty()
+  }
+}
+
+test "an agent that floods is killed at once" {
+  with Agents = processes_for([[:stdout("x".repeat(70_000)), :sleep(1h)]]) {
+    expect collect(1).map(event => event.action) == [:flooded]
+    expect Exec.signals.has(:kill)
+  }
+}
+
 test "what an agent wrote before it crashed is kept" {
   with Agents = processes_for([[:stdout("bid 1"), :stderr("out of coal\n")]]) {
     expect collect(1).map(event => event.action)
