@@ -13,6 +13,7 @@ pub type AgentOutput {
   bytes: Size = 0,
   lines: Size = 0,
   errors: List<u8> = [],
+  pub readonly has_flooded: Bool = false,
 }
 
 pub fn AgentOutput.new() -> AgentOutput { AgentOutput {} }
@@ -25,12 +26,15 @@ pub fn AgentOutput.start_interval(edit self) {
 }
 
 // Returns the lines that this chunk finishes, followed by `:flooded` if it passes a limit.
+// Anything after that is ignored.
 pub fn AgentOutput.add(edit self, chunk: [u8]) -> List<Action> {
   var actions = List<Action>(), rest = chunk
-  while not rest.is_empty() {
+  while not rest.is_empty() and not @has_flooded {
     (piece, after) = rest.cut('\n')
     if @lines == max_lines or @bytes + piece.size > max_bytes {
       actions.push(:flooded)
+      @has_flooded = true
+      @line.clear()
       break
     }
 

@@ -32,6 +32,15 @@ test "each interval allows 64 KiB, and so does a line that never ends" {
   expect output.add("x") == [:flooded]
 }
 
+test "nothing after a flood is kept but standard error" {
+  var output = AgentOutput.new()
+  expect output.add("x").is_empty()
+  expect output.add("x".repeat(65_536)) == [:flooded]
+  expect output.add("\nbid 1\n").is_empty()
+  output.add_errors("why")
+  expect output.leftovers() == [:stderr("why")]
+}
+
 test "the end of each interval's standard error is kept" {
   var output = AgentOutput.new()
   output.add_errors("x".repeat(70_000))

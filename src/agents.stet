@@ -110,6 +110,8 @@ fn AgentProcesses.listen(edit self, window: Duration) -> List<Event> {
     events.append(agent.events(agent.output.leftovers(), elapsed.ms()))
   }
 
+  // An agent that flooded was stopped then, but was kept until now for its standard error.
+  @running.retain((_, agent) => not agent.output.has_flooded)
   events
 }
 
@@ -118,16 +120,14 @@ fn AgentProcesses.handle(edit self, news: children.Event<ProcessId>, after_ms: I
     :output(id, chunk) => {
       edit agent = @running.get(id) else return []
       events = agent.events(agent.output.add(chunk), after_ms)
-      if events.any(event => event.action is :flooded) {
-        @children.stop(id)
-        _ = @running.swap_remove(id)
-      }
-
+      if events.any(event => event.action is :flooded) { @children.stop(id) }
       events
     }
     :exited(id, result) => {
       agent = @running.swap_remove(id) else return []
-      agent.events(agent.output.leftovers() + [:ended(describe(result.status))], after_ms)
+      var actions = agent.output.leftovers()
+      if not agent.output.has_flooded { actions.push(:ended(describe(result.status))) }
+      agent.events(actions, after_ms)
     }
     :error(id, chunk) => {
       if edit @running.get(id) is some(agent) { agent.output.add_errors(chunk) }

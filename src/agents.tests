@@ -88,6 +88,14 @@ test "an agent that floods is killed at once" {
   }
 }
 
+test "standard error is kept from an agent that floods, whichever stream is read first" {
+  pause = each(0ms, 100ms)
+  steps: List<ScriptStep> = [:stderr("looping\n"), :sleep(pause), :stdout("x".repeat(200_000))]
+  with Agents = processes_for([steps + [:sleep(1h)]]) {
+    expect collect(1).map(event => event.action) == [:flooded, :stderr("looping\n")]
+  }
+}
+
 test "what an agent wrote before it crashed is kept" {
   with Agents = processes_for([[:stdout("bid 1"), :stderr("out of coal\n")]]) {
     expect collect(1).map(event => event.action)

@@ -14,7 +14,7 @@ cat > game.json <<'END'
 {"bid_window_ms": 2000, "demand_mw": [60, 250], "units": [
   {"number": 1, "capacity_mw": 100, "command": ["sh", "steady.sh", "50"]},
   {"number": 2, "capacity_mw": 100, "command": ["sleep", "60"]},
-  {"number": 3, "capacity_mw": 100, "command": ["yes", ""]},
+  {"number": 3, "capacity_mw": 100, "command": ["sh", "-c", "echo looping >&2; exec yes ''"]},
   {"number": 4, "capacity_mw": 100, "command": ["cat", "/dev/urandom"]},
   {"number": 5, "capacity_mw": 100, "command": ["sh", "-c", "yes >&2"]},
   {"number": 6, "capacity_mw": 100, "command": ["./missing"]},
@@ -52,6 +52,7 @@ diff - trips <<'END'
 2 9 crashed
 END
 grep -q '^warn: late interval=2 unit=11 for_interval=1 ' game.log
+grep -q '^info: stderr interval=1 unit=3 text="looping"$' game.log
 
 diff - told.50 <<'END'
 unit 1 100
