@@ -23,6 +23,34 @@ pub type Standing = bid(Bid) | tripped(Trip)
 
 type Meaning = bid(Bid) | fault(Trip) | nothing
 
+// These define the rules for the claims below. Keep them apart from the code in `meaning`, so that
+// one slip can't change both.
+pub spec fn is_answer(window: Window, player: Player, event: Event) -> Bool {
+  event.unit == player.number
+    and event.after_ms <= window.length_ms
+    and event.action is :wrote(line)
+    and protocol.bid_interval(line) == window.interval
+}
+
+spec fn is_garbled(window: Window, player: Player, event: Event) -> Bool {
+  if event.unit != player.number { return false }
+  :wrote(line) = event.action else return event.action is :flooded
+  interval = protocol.bid_interval(line) else return not line.is_blank()
+  if not is_answer(window, player, event) { return interval > window.interval }
+  blocks = protocol.bid_blocks(line) else return true
+  blocks.sum(block => block.mw) > player.capacity_mw
+}
+
+spec fn is_crash(player: Player, event: Event) -> Bool {
+  event.unit == player.number and event.action is :ended(_)
+}
+
+spec fn carries(event: Event, bid: Bid) -> Bool {
+  event.action is :wrote(line)
+    and protocol.bid_blocks(line) == bid.blocks
+    and event.after_ms == bid.after_ms
+}
+
 pub fn standing(window: Window, player: Player, events: [Event]) -> Standing {
   // A unit is online only on a bid that its own agent made in time, for this interval.
   claim if result is :bid(bid) {
@@ -39,8 +67,43 @@ pub fn standing(window: Window, player: Player, events: [Event]) -> Standing {
     if event.unit == player.number and event.action is :ended(_) { result is :tripped(_) }
   }
 
+  // So does anything garbled.
+  claim every event in events {
+    if is_garbled(window, player, event) { result is :tripped(_) }
+  }
+
+  // The blocks that are accepted are those in its answer.
+  claim every event in events {
+    if result is :bid(bid) and is_answer(window, player, event) { carries(event, bid) }
+  }
+
+  // One good bid keeps it online, whatever the other agents do.
+  spec answers = events.count(event => is_answer(window, player, event))
+  spec has_garbled = events.any(event => is_garbled(window, player, event))
+  spec has_crashed = events.any(event => is_crash(player, event))
+  claim (result is :bid(_)) == (answers == 1 and not has_garbled and not has_crashed)
+
+  // A trip's reason is something that its own agent did.
+  claim if result is :tripped(trip) {
+    match trip.reason {
+      :silent => answers == 0 and not has_garbled and not has_crashed
+      :garbled => has_garbled or answers > 1
+      :crashed => has_crashed
+    }
+  }
+
   var accepted: Bid? = none
-  for event in events {
+  for at, event in events {
+    invariant events[..at].count(seen => is_answer(window, player, seen))
+      == Int(accepted is not none)
+    invariant every seen in events[..at] {
+      not is_garbled(window, player, seen) and not is_crash(player, seen)
+    }
+
+    invariant every seen in events[..at] {
+      if is_answer(window, player, seen) { accepted is some(bid) and carries(seen, bid) }
+    }
+
     if event.unit != player.number { continue }
     match meaning(window, player, event) {
       :bid(_) if accepted is not none => return :tripped(garbled("it bid twice"))
@@ -66,6 +129,14 @@ pub fn late_for(window: Window, event: Event) -> Interval? {
 
 // A late bid is ignored, so that one slow answer doesn't cost the agent the next interval too.
 fn meaning(window: Window, player: Player, event: Event) -> Meaning {
+  proved require event.unit == player.number
+  claim (result is :fault(_)) == (is_garbled(window, player, event) or is_crash(player, event))
+  claim match result {
+    :bid(bid) => is_answer(window, player, event) and carries(event, bid)
+    :fault(trip) => trip.reason == if is_crash(player, event) { :crashed } else { :garbled }
+    :nothing => not is_answer(window, player, event)
+  }
+
   match event.action {
     :wrote(line) if line.is_blank() or late_for(window, event) is not none => :nothing
     :wrote(line) => read_bid(window, player, line, event.after_ms)

@@ -53,6 +53,14 @@ test "a crash trips the unit, even after it has bid" {
     == "crashed: it exited with code 1"
 }
 
+test "the first thing to go wrong is the reason for the trip" {
+  (bid, nonsense, crash) = (wrote("bid 2 5@1"), wrote("?"), did(:ended("it was killed")))
+  expect verdict([nonsense, crash]) == "garbled: not a bid for this interval: ?"
+  expect verdict([crash, nonsense]) == "crashed: it was killed"
+  expect verdict([bid, bid, crash]) == "garbled: it bid twice"
+  expect verdict([nonsense, did(:flooded)]) == "garbled: not a bid for this interval: ?"
+}
+
 test "what other agents do makes no difference" (before: List<Event>, after: List<Event>) {
   events = before.filter(event => event.unit != 7)
     + [wrote("bid 2 5@1")]
