@@ -38,6 +38,16 @@ pub spec fn offered(unit: Unit) -> Int {
   blocks.sum(block => block.mw)
 }
 
+pub spec fn offered_below(blocks: [Block], price: Price) -> Int {
+  blocks.sum(block => if block.price < price { block.mw } else { 0 })
+}
+
+pub spec fn offered_up_to(blocks: [Block], price: Price) -> Int {
+  blocks.sum(block => if block.price <= price { block.mw } else { 0 })
+}
+
+spec fn blocks_of(unit: Unit) -> [Block] { unit.bid else [] }
+
 spec fn online_capacity(units: [Unit]) -> Int {
   units.sum(unit => if unit.bid is none { 0 } else { unit.capacity })
 }
@@ -100,6 +110,32 @@ pub fn dispatch(units: [Unit], demand: Megawatts) -> Dispatch {
     }
   }
 
+  // The same from a team's side. It sells all that it offered below the price and nothing above it,
+  // and sells at the price only after every lower unit number has sold all that it offered there.
+  claim if result.clearing_price is some(price) {
+    every i, unit in units {
+      offered_below(blocks_of(unit), price)
+        <= result.outputs[i]
+        <= offered_up_to(blocks_of(unit), price)
+    }
+  }
+
+  claim if result.clearing_price is some(price) {
+    every i, unit in units {
+      every j, rival in units {
+        if rival.number < unit.number
+            and result.outputs[i] > offered_below(blocks_of(unit), price) {
+          result.outputs[j] == offered_up_to(blocks_of(rival), price)
+        }
+      }
+    }
+  }
+
+  // No lower price would have bought as much.
+  claim if result.clearing_price is some(price) {
+    any i, unit in units { result.outputs[i] > offered_below(blocks_of(unit), price) }
+  }
+
   // An interval is flagged exactly when losing some online unit would leave too little capacity to
   // carry what's dispatched.
   claim result.reserve.spare == online_capacity(units) - result.outputs.sum()
@@ -110,12 +146,25 @@ pub fn dispatch(units: [Unit], demand: Megawatts) -> Dispatch {
   awards = fill(merit_order(units), demand)
   proof awards_are_shared_out(units, awards)
 
+  clearing_price = awards.last_where(award => award.used > 0)?.offer.price
+  prove if clearing_price is some(price) { is_split_at(awards, price) }
+  prove every unit in units {
+    if clearing_price is some(price) { sells_at(awards, unit, price) }
+  } by {
+    if clearing_price is some(price) { each_sells_at(units, awards, unit, price) }
+  }
+
+  // The block that set the price belongs to some unit.
+  prove every award in awards { units.any(unit => unit.number == award.offer.unit) } by {
+    prove all_offers(units).has(award.offer)
+  }
+
   served = awards.sum(award => award.used)
   Dispatch {
     awards,
     outputs: units.map(unit => output_of(awards, unit.number)),
     shortfall: demand - served,
-    clearing_price: awards.last_where(award => award.used > 0)?.offer.price,
+    clearing_price,
     reserve: reserve(units, served),
   }
 }
