@@ -1,7 +1,7 @@
 // Works out an interval's result from what the agents did. It uses no port, so a live game and a
 // replay can't come to different results.
 import ./bidding { Event, Standing, Window }
-import ./dispatch { Dispatch, Unit, UnitNumber }
+import ./dispatch { Block, Dispatch, Unit, UnitNumber, offered_below, offered_up_to }
 import ./game { Game, Interval, Player }
 import ./protocol { Forecast, Instruction }
 
@@ -15,6 +15,21 @@ pub data Outcome {
   stderr: List<(UnitNumber, Text)>,
   dispatch: Dispatch,
   instructions: List<Instruction>,
+}
+
+// The blocks that were accepted from the game's unit at this position.
+spec fn Outcome.blocks(self, i: Int) -> [Block] {
+  if @standings.get(i) is some((_, :bid(bid))) { bid.blocks } else { [] }
+}
+
+spec fn Outcome.online_capacity(self, game: Game) -> Int {
+  range_list(0, game.units.size).sum(i => {
+    if @standings.get(i) is some((_, :bid(_))) and game.units.get(i) is some(player) {
+      player.capacity_mw
+    } else {
+      0
+    }
+  })
 }
 
 pub fn clear(game: Game, forecast: Forecast, events: [Event]) -> Outcome {
@@ -44,6 +59,52 @@ pub fn clear(game: Game, forecast: Forecast, events: [Event]) -> Outcome {
     )
   }
 
+  // Every unit is told the same price, and the reason for its own trip.
+  claim every i, instruction in result.instructions {
+    instruction.clearing_price == result.dispatch.clearing_price
+      and if result.standings[i].1 is :tripped(trip) { instruction.trip == trip.reason }
+  }
+
+  // The instructions follow from the accepted blocks. A shortfall is only what nobody offered.
+  spec served = result.instructions.sum(instruction => instruction.mw)
+  spec offered = range_list(0, game.units.size).sum(i => result.blocks(i).sum(block => block.mw))
+  claim served == min(forecast.demand, offered)
+  claim (result.dispatch.clearing_price is none) == (served == 0)
+
+  // A unit sells all that it offered below the price, and nothing that it offered above it.
+  claim if result.dispatch.clearing_price is some(price) {
+    every i, instruction in result.instructions {
+      offered_below(result.blocks(i), price)
+        <= instruction.mw
+        <= offered_up_to(result.blocks(i), price)
+    }
+  }
+
+  // It sells at the price only after every lower unit number has sold all that it offered there.
+  claim if result.dispatch.clearing_price is some(price) {
+    every i, instruction in result.instructions {
+      every j, rival in result.instructions {
+        if rival.unit < instruction.unit
+            and instruction.mw > offered_below(result.blocks(i), price) {
+          rival.mw == offered_up_to(result.blocks(j), price)
+        }
+      }
+    }
+  }
+
+  // Some unit does sell at the price, so no lower one would have bought as much.
+  claim if result.dispatch.clearing_price is some(price) {
+    any i, instruction in result.instructions {
+      instruction.mw > offered_below(result.blocks(i), price)
+    }
+  }
+
+  // The reserve is short exactly when the others couldn't make up for losing some online unit.
+  claim result.dispatch.reserve.spare == result.online_capacity(game) - served
+  claim result.dispatch.reserve.is_short() == any i, lost in game.units {
+    result.standings[i].1 is :bid(_) and result.online_capacity(game) - lost.capacity_mw < served
+  }
+
   window = Window { interval: forecast.interval, length_ms: game.bid_window_ms }
   var standings = List<(UnitNumber, Standing)>(), units = List<Unit>()
   for player in game.units {
@@ -64,7 +125,7 @@ pub fn clear(game: Game, forecast: Forecast, events: [Event]) -> Outcome {
     trip: if standings[i].1 is :tripped(trip) { trip.reason } else { none },
   })
 
-  Outcome {
+  outcome = Outcome {
     forecast,
     standings,
     late_bids: late_bids(window, events),
@@ -72,6 +133,14 @@ pub fn clear(game: Game, forecast: Forecast, events: [Event]) -> Outcome {
     dispatch: plan,
     instructions,
   }
+
+  prove every i, unit in units {
+    dispatch.offered(unit) == outcome.blocks(i).sum(block => block.mw)
+  }
+
+  prove units.sum(unit => dispatch.offered(unit))
+    == range_list(0, game.units.size).sum(i => outcome.blocks(i).sum(block => block.mw))
+  outcome
 }
 
 fn unit_of(player: Player, standing: Standing) -> Unit {
