@@ -15,6 +15,9 @@ pub port Report {
 
 // Declares each unit's bid or trip, and then the interval's result.
 pub fn declare(outcome: Outcome) {
+  claim before Report.bid(_, unit, bid) { outcome.standings.has((unit, :bid(bid))) }
+  claim before Report.trip(_, unit, trip) { outcome.standings.has((unit, :tripped(trip))) }
+
   for (unit, standing) in outcome.standings {
     match standing {
       :bid(bid) => Report.bid(outcome.forecast.interval, unit, bid)

@@ -38,6 +38,40 @@ test "trips, late bids, a shortfall and a lack of reserve are warnings" {
     """
 }
 
+test "a shortfall and a lack of reserve are each a warning without the other" {
+  // The reserve covers up to 100 MW, and a unit that withholds can cause a shortfall before that.
+  (demand, offered, expected) = each<(dispatch.Megawatts, Int, Str)>(
+    (100, 100, "info: shortfall_mw=0 reserve=ok"),
+    (101, 100, "warn: shortfall_mw=0 reserve=short"),
+    (41, 20, "warn: shortfall_mw=1 reserve=ok"),
+    (201, 100, "warn: shortfall_mw=1 reserve=short"),
+  )
+  bid = Action.wrote("bid 2 {offered}@10")
+  summary = log_of(demand, [(1, bid), (2, bid)]).lines().last() else panic("there's no log")
+  [level, "cleared", _, _, shortfall, _, _, _, reserve] =
+    summary.words().list() else panic("the log doesn't end with a summary")
+  expect "{level} {shortfall} {reserve}" == expected
+}
+
+test "every late bid, line of standard error and block is logged" {
+  late = Action.wrote("bid 1")
+  actions: [(UnitNumber, Action)] = [
+    (2, late),
+    (1, late),
+    (1, :wrote("bid 2 0@7")),
+    (2, :stderr("two")),
+    (1, :stderr("one")),
+  ]
+
+  expect log_of(0, actions).lines()[2..7] == [
+    "warn: late interval=2 unit=2 for_interval=1 after_ms=10",
+    "warn: late interval=2 unit=1 for_interval=1 after_ms=10",
+    `info: stderr interval=2 unit=2 text="two"`,
+    `info: stderr interval=2 unit=1 text="one"`,
+    "info: block interval=2 unit=1 price=7.00 offered_mw=0 used_mw=0",
+  ]
+}
+
 test "an agent's text can't pass for part of the log" {
   expect log_of(0, [(1, :wrote("\" mw=9\r\u{1b}[2K"))]).lines()[0]
     == `warn: trip interval=2 unit=1 reason=garbled detail="not a bid for this interval: \x22 mw=9\x0d\x1b[2K"`
