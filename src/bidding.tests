@@ -30,6 +30,7 @@ test "a late bid neither stands in for this interval's nor spoils it" {
   expect verdict([late]) == "silent: no bid within 500 ms"
   expect verdict([late, wrote("bid 2 5@1")]) == "5 MW"
   expect late_for(window, late) == 1
+  expect late_for(Window { ..window, interval: 9 }, late) == 1
   expect late_for(window, wrote("bid 2 5@1", after_ms: 501)) == 2
   expect late_for(window, wrote("bid 2 5@1", after_ms: 500)) is none
 }

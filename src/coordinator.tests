@@ -1,5 +1,6 @@
 import exec { FakeExec, FakeStreams, Script, ScriptStep, Scripts }
 import system
+import tasks
 import ./agents { AgentProcesses }
 import ./game { Player }
 import ./report { PrintedReport }
@@ -83,5 +84,15 @@ test "a trip lasts for one interval, and the other units make up for it" (conduc
     sent = Agents.instruct.calls.map(call => call.args.instruction)
     expect sent.map(instruction => "{instruction.mw} {instruction.trip?.name else "online"}")
       == expected + ["100 online", "100 online", "50 online"]
+  }
+}
+
+test "an interval that's interrupted isn't cleared on the bids so far" {
+  two_units = game_with([:prompt, :slow])
+  with Agents = AgentProcesses.new(two_units.units) {
+    recorder = Recorder.create("game.jsonl", two_units)
+    expect tasks.limit_waits(200ms, () => play(two_units, recorder)) fails error.Error { .. }
+    expect Report.result never called
+    expect Agents.instruct never called
   }
 }

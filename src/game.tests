@@ -34,4 +34,5 @@ test "a mistake in a game file is pointed out" {
   expect problem_with("120", "-1").contains("demand_mw[0]")
   expect problem_with("500", "0").contains("bid_window_ms")
   expect problem_with("capacity_mw", "capacity").contains("capacity")
+  expect problem_with("500,", `500, "price_cap": 90,`).contains("isn't allowed here")
 }

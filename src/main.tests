@@ -1,6 +1,9 @@
 // These tests run the real main on a simulated machine, with scripted agents.
 import exec { Script }
-import server/scenarios { CommandResult, read_file, run_command, write_file }
+import tasks
+import server/scenarios {
+  CommandResult, main_host, read_file, run_command, start_command, write_file,
+}
 
 with scenarios
 
@@ -101,6 +104,41 @@ test "a file is never overwritten by a recording" {
     expect result.exit_code == 2 and result.stderr.contains("exists")
     expect read_file("game.json") == game_json
     expect Exec.calls.is_empty()
+  })
+}
+
+test "the game stops at an interval that can't be recorded, and doesn't instruct it" {
+  with_game(() => {
+    live = start_command("run game.json --record r.jsonl")
+    _ = tasks.sleep(750ms)
+    main_host().edit_disk(disk => disk.syncs_before_failure = 0)
+    expect live.wait_for_exit(5s) == 1
+    expect live.stderr().contains("r.jsonl")
+    expect live.stdout().contains("cleared interval=1 ")
+      and not live.stdout().contains("interval=2")
+    expect Exec.stdin_of(0).ends_with("dispatch 1 0 40.00 silent\nforecast 2 120\n")
+  })
+}
+
+test "agents get one more bid window in which to exit" {
+  with_game(() => {
+    Exec.register_once("gas", Script { steps: [:sleep(1h)] })
+    live = start_command("run game.json --record r.jsonl")
+    expect live.wait_for_exit(1490ms) is none
+    expect live.wait_for_exit(100ms) == 0
+  })
+}
+
+test "an agent that crashes on its instruction is tripped in the next interval" {
+  with_game(() => {
+    Exec.register_once("gas", Script {
+      steps: [:stdout("bid 1 100@40\n"), :read_until("dispatch 1")],
+      code: 3,
+    })
+
+    log = run_command("run game.json --record r.jsonl").stdout
+    expect log.contains("dispatch interval=1 unit=2 mw=80\n")
+    expect log.contains(`trip interval=2 unit=2 reason=crashed detail="it exited with code 3"`)
   })
 }
 
