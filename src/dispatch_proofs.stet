@@ -126,6 +126,8 @@ proof fn ranks_its_offers(units: [Unit], awards: [Award], unit: Unit, amount: fn
     == offers_of(unit).sum(amount)
 
   totals_by_number(units, unit.number, amount)
+
+  // Ranking only reorders the blocks, which doesn't change a total.
   permutation_sum(
     awards.map(award => award.offer),
     all_offers(units),
