@@ -88,6 +88,15 @@ test "an agent that floods is killed at once" {
   }
 }
 
+test "an agent that floods is started again, even if its end hasn't been seen" {
+  with Agents = processes_for([answer("back\n", 5ms)]) {
+    Exec.register_once("agent0", Script { steps: [:stdout("x".repeat(70_000)), :sleep(1h)] })
+    Exec.signal.answer_next(:done)  // The kill is slow to take effect.
+    expect collect(1) == [Event { unit: 1, after_ms: 0, action: :flooded }]
+    expect collect(2) == [Event { unit: 1, after_ms: 5, action: :wrote("back") }]
+  }
+}
+
 test "standard error is kept from an agent that floods, whichever stream is read first" {
   pause = each(0ms, 100ms)
   steps: List<ScriptStep> = [:stderr("looping\n"), :sleep(pause), :stdout("x".repeat(200_000))]
