@@ -37,9 +37,12 @@
   on its instruction is tripped in the next interval.
 - If an agent goes wrong in several ways in one interval, the first is the reason for its trip.
 - An agent that writes over 64 KiB or 1,000 lines to standard output in one interval is tripped as
-  garbled, killed, and started again for the next.
+  garbled, killed, and started again for the next. Line feeds don't count toward the 64 KiB, and a
+  line that's unfinished from an earlier interval does.
+- The log cuts a line of an agent's standard error at 1,000 bytes. The recording has the rest.
 - After the last interval, agents get one more bid window in which to exit, and are then killed.
   Whatever an agent started ends with it.
 - Stopping the coordinator kills the agents. The intervals that had closed can still be replayed.
 - The game stops if its recording can't be written. If only the log can't be, as on a full disk, the
-  game goes on and exits with 101, and a replay prints the log.
+  game goes on and exits with 101, and a replay prints the log. But closing the log's pipe, as
+  `| head` does, ends the game with 141.

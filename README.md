@@ -40,6 +40,8 @@ Each line has a level, a kind and `name=value` fields, as in:
 | `dispatch` | unit, with its megawatts |
 | `cleared` | interval, with its shortfall, clearing price and reserve |
 
+`trip` and `late` are warnings, and so is `cleared` if there's a shortfall or the reserve is short.
+
 ## Writing an agent
 An agent keeps running, reads lines from standard input and writes lines to standard output.
 [demo/agent.py](demo/agent.py) is one to start from.
@@ -55,27 +57,48 @@ An agent keeps running, reads lines from standard input and writes lines to stan
 - Megawatts are whole, and add up to at most your capacity. A price has up to two decimal places,
   and may be negative. `bid 3` alone offers nothing, and keeps you online.
 - Any other output but a blank line is garbled, and so is a second bid. Debug on standard error.
-- If you tripped, `silent`, `garbled` or `crashed` takes the place of `online`. The price is `none`
-  if nothing was dispatched.
+- If you tripped, `silent` or `garbled` takes the place of `online`. The price is `none` if nothing
+  was dispatched. An agent that has crashed or been killed gets no instruction for that interval.
 - Exit when your input ends.
 
 ## What's proved
-For any bids, the dispatch function is proved to:
-- meet the demand exactly, or declare as a shortfall just the part that nobody offered
-- use no block while a cheaper one, or an equally priced one from a lower unit number, has room
-- set the clearing price to that of the dearest block in use
-- flag an interval as short of reserve exactly when losing one of the online units would leave the
-  others too little capacity for what's dispatched.
+The proofs start from the lines, times and exits that the coordinator saw in an interval. They stop
+where an instruction is handed on for sending, or a result for recording or logging.
 
-Around it, these are proved too:
-- A unit is online only if its own agent's bid for that interval was seen in time, the bid is within
-  its capacity, and no crash was seen.
-- Each unit has one instruction, which is zero if it tripped and never above its capacity. The
-  instructions and the shortfall add up to the demand.
-- No instruction is handed on for sending until the interval has been recorded, and every unit's bid
-  or trip has been handed to the log.
+**Bids and trips**
+- A unit is online exactly when its own agent made one readable bid for that interval, in time and
+  within its capacity, wrote nothing garbled and didn't crash. No other agent's lines or exit can
+  change that.
+- Its accepted blocks are those in its line, with none dropped, added or changed.
+- A trip's reason is true of that agent.
 
-The rest is only tested: running and timing the agents, reading their lines, that a good bid is
-accepted and a garbled one refused, carrying bids into the dispatch function and its answer to the
-right agent, the text of the log, and that a replay matches its game. The tests use scripted agents,
-simulated crashes and disk failures, and real processes that hang, flood and crash.
+**Instructions,** from those blocks and the game file's capacities
+- They add up to the demand exactly, or the shortfall is just the part that nobody offered.
+- A tripped unit gets zero, and no unit gets more than its capacity.
+- A unit sells all that it offered below the clearing price, and nothing that it offered above it.
+  It sells at that price only if every lower unit number has sold all that it offered there.
+- Every unit's instruction has the same price, which is that of the dearest block in use.
+- An interval is short of reserve exactly when losing one of the online units would leave the others
+  too little capacity for what's dispatched.
+
+**The game and its replay**
+- A game that reaches its end has played every interval once, in order, with that interval's demand.
+  In each, every unit's own instruction was handed on once, and no other.
+- No instruction is handed on until the interval has been handed to the recording without an error,
+  and every unit's bid or trip to the log. Both are given just what was cleared.
+- A replay finds that an interval differs exactly when the instructions that it works out aren't the
+  recorded ones in every part, including the price and the trip. It starts no program.
+
+**Checked when a file is read:** that unit numbers are distinct, and quantities are in range.
+
+**Only tested**
+- Starting, timing and stopping the agents, splitting their output into lines, and its limits.
+- Writing each forecast and instruction to the right process.
+- Which of several faults is given as a trip's reason.
+- The log's text and levels, its `late`, `stderr` and `block` lines, and `largest_unit_mw`.
+- That a recording survives a crash and reads back as it was written, so that a replay matches its
+  game.
+- The exit codes, and that no agent can make the coordinator crash or hang.
+
+The tests compare generated games with a plain model, simulate crashes and disk failures, and run
+real processes that hang, flood and crash.
