@@ -15,7 +15,13 @@ pub fn play(game: Game, recorder: Recorder) {
       and game.demand_mw.get(forecast.interval - 1) == forecast.demand
   }
 
-  claim if succeeds { play_interval.calls.size == game.demand_mw.size }
+  claim if succeeds {
+    play_interval.calls.size == game.demand_mw.size and play_interval never failed
+  }
+
+  // Nothing gets around the claims of these two.
+  claim never uses Agents except [play_interval]
+  claim never uses Report except [report.declare]
 
   for index, demand in game.demand_mw {
     play_interval(game, Forecast { interval: index + 1, demand }, recorder)
@@ -52,6 +58,10 @@ fn play_interval(game: Game, forecast: Forecast, recorder: Recorder) {
     any market.clear(_, _, events) returned outcome {
       round == Round { interval: forecast.interval, events, instructions: outcome.instructions }
     }
+  }
+
+  claim before report.declare(declared) {
+    any market.clear returned outcome { declared == outcome }
   }
 
   claim before Report.result(logged) {
