@@ -22,6 +22,14 @@ data RunOptions {
 Options is cli.Cli { command as "COMMAND" }
 RunOptions is cli.Cli { record as "--record FILE" }
 
+// Waiting for the log's reader never uses up an agent's time. A wait first writes out whatever is
+// buffered, so nothing may be when the clock is read. All printing is by `Console.line`.
+claim before Clock.monotonic() {
+  after Console.line(_) returned _ { Stdout.flush called }
+}
+
+claim never uses Console.print except [Console.line]
+
 fn main() -> u8 {
   options = cli.read<Options>("coordinator") catch e { return cli.report(e) }
   with Report = PrintedReport {} {
