@@ -43,6 +43,8 @@
 - After the last interval, agents get one more bid window in which to exit, and are then killed.
   Whatever an agent started ends with it.
 - Stopping the coordinator kills the agents. The intervals that had closed can still be replayed.
+- If the log's reader falls behind, as under `| less`, the game waits for it between intervals, before
+  the instructions go out. That costs the agents none of their time.
 - The game stops if its recording can't be written. If only the log can't be, as on a full disk, the
   game goes on and exits with 101, and a replay prints the log. But closing the log's pipe, as
   `| head` does, ends the game with 141.

@@ -7,7 +7,7 @@ import ./report { PrintedReport }
 
 with Exec, Scripts = FakeExec.new(), Net = FakeStreams.new()
 with Fs, Disk, FileInfo, FileControl = system.FakeDisk.new()
-with Console = system.FakeStdout.new(), Report = PrintedReport {}
+with Console, Stdout = system.FakeStdout.new(), Report = PrintedReport {}
 
 // How an agent behaves, and the status that this earns it.
 table Conduct      | status: Str {

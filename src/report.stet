@@ -53,6 +53,10 @@ pub PrintedReport is Report {
     log_stderr(outcome)
     log_dispatch(outcome)
     log_summary(outcome)
+
+    // Any wait for a slow reader happens here, between windows. If the log is lost, the game goes
+    // on, and the runtime says so at the end.
+    _ = Stdout.flush()
   }
 }
 

@@ -11,7 +11,7 @@ fn log_of(demand: dispatch.Megawatts, actions: [(UnitNumber, Action)]) -> Text {
   copy Console.out.utf8_lossy().trim_end()
 }
 
-with Console = system.FakeStdout.new(), Report = PrintedReport {}
+with Console, Stdout = system.FakeStdout.new(), Report = PrintedReport {}
 
 test "the log has the bids, the merit order, the dispatch, the price and the reserve" {
   expect log_of(70, [(1, :wrote("bid 2 40@50 60@-10")), (2, :wrote("bid 2 90@25.5"))]) == """
