@@ -208,6 +208,19 @@ test "a replay reports every interval that differs" {
   })
 }
 
+test "a replay reports an interval that differs, even if a later line is damaged" {
+  with_game(() => {
+    (_, recorded) = play_game()
+    lines = recorded.lines()
+    altered = lines[1].replace(`"mw":80`, `"mw":79`)
+    damaged = each(lines[2].first_bytes(40), lines[1], "")
+    result = replay_of("{lines[0]}\n{altered}\n{damaged}\n")
+    expect result.exit_code == 1
+    expect result.stderr.starts_with("coordinator: interval 1: the recorded instructions differ")
+    expect result.stderr.contains("line 3 is damaged")
+  })
+}
+
 test "a recording that's cut short is replayed as far as it goes" {
   with_game(() => {
     (log, recorded) = play_game()
