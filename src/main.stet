@@ -64,6 +64,15 @@ fn run_game(game_file: Path, recording_file: Path) -> u8 {
 fn run_replay(recording_file: Path) -> u8 {
   claim never uses programs
 
+  // However a replay ends, it has reported every interval that it found to differ, and no other.
+  claim after replay.rerun(_, round) returned false {
+    replay.report_mismatch(round.interval) called
+  }
+
+  claim before replay.report_mismatch(interval) {
+    any replay.rerun(_, round) returned false { round.interval == interval }
+  }
+
   findings = replay.replay(recording_file) catch e {
     return match e {
       io.Error(problem) => io.report(2, "coordinator: {problem}")
@@ -76,9 +85,7 @@ fn run_replay(recording_file: Path) -> u8 {
     Log.line("coordinator: only {recorded} of {planned} intervals were recorded")
   }
 
-  for interval in findings.mismatches {
-    Log.line("coordinator: interval {interval}: the recorded instructions differ from the replay's")
-  }
+  for interval in findings.mismatches { replay.report_mismatch(interval) }
 
   if findings.mismatches.is_empty() { 0 } else { 1 }
 }

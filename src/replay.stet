@@ -76,6 +76,10 @@ fn rerun(game: Game, round: Round) -> Bool {
   outcome.instructions == round.instructions
 }
 
+pub fn report_mismatch(interval: Interval) {
+  Log.line("coordinator: interval {interval}: the recorded instructions differ from the replay's")
+}
+
 fn decode<T: Json + Owned>(text: [u8], line: Int) -> T {
   json.decode_strict<T>(text) catch e { fail Damaged { line, why: "{e}" } }
 }
