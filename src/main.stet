@@ -85,7 +85,5 @@ fn run_replay(recording_file: Path) -> u8 {
     Log.line("coordinator: only {recorded} of {planned} intervals were recorded")
   }
 
-  for interval in findings.mismatches { replay.report_mismatch(interval) }
-
   if findings.mismatches.is_empty() { 0 } else { 1 }
 }

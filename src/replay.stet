@@ -20,6 +20,7 @@ pub Damaged is Shown {
 }
 
 // Declares each interval as the game did, up to the end of the recording or its first damaged line.
+// An interval that differs is reported at once, since a later line may fail.
 pub fn replay(path: Path) -> Findings {
   // Every recorded interval is rerun, and is reported exactly if it differs.
   claim if succeeds { rerun.calls.size == result.recorded_intervals }
@@ -50,7 +51,11 @@ pub fn replay(path: Path) -> Findings {
       fail Damaged { line: interval + 1, why: "interval {round.interval} doesn't belong there" }
     }
 
-    if not rerun(game, round) { findings.mismatches.push(interval) }
+    if not rerun(game, round) {
+      report_mismatch(interval)
+      findings.mismatches.push(interval)
+    }
+
     findings.recorded_intervals = interval
   }
 
@@ -76,7 +81,7 @@ fn rerun(game: Game, round: Round) -> Bool {
   outcome.instructions == round.instructions
 }
 
-pub fn report_mismatch(interval: Interval) {
+fn report_mismatch(interval: Interval) {
   Log.line("coordinator: interval {interval}: the recorded instructions differ from the replay's")
 }
 
