@@ -73,6 +73,11 @@ fn run_replay(recording_file: Path) -> u8 {
     any replay.rerun(_, round) returned false { round.interval == interval }
   }
 
+  // It exits with 0 only if it read the whole recording, and nothing differed.
+  claim if result == 0 {
+    replay.replay returned _ and replay.rerun never returned false
+  }
+
   findings = replay.replay(recording_file) catch e {
     return match e {
       io.Error(problem) => io.report(2, "coordinator: {problem}")

@@ -22,7 +22,19 @@ pub Damaged is Shown {
 // Declares each interval as the game did, up to the end of the recording or its first damaged line.
 // An interval that differs is reported at once, since a later line may fail.
 pub fn replay(path: Path) -> Findings {
-  // Every recorded interval is rerun, and is reported exactly if it differs.
+  // It reads to the end of the file, and reruns every interval as read, in the header's game.
+  claim if succeeds {
+    last io.Reader.read_until returned none
+      and io.Reader.read_until.calls.size == rerun.calls.size + 2
+  }
+
+  claim before rerun(game, round) {
+    any decode<Header> returned header { game == header.game }
+      and last decode<Round> returned decoded
+      and round == decoded
+  }
+
+  // The findings list an interval exactly if it differs.
   claim if succeeds { rerun.calls.size == result.recorded_intervals }
   claim if succeeds {
     every rerun(_, round) returned agrees { result.mismatches.has(round.interval) == not agrees }
@@ -73,6 +85,12 @@ fn rerun(game: Game, round: Round) -> Bool {
       and forecast.demand == game.demand_mw[round.interval - 1]
       and events == round.events
       and result == (outcome.instructions == round.instructions)
+  }
+
+  // What's logged is what was worked out again.
+  claim report.declare.calls.size == 1
+  claim before report.declare(declared) {
+    any market.clear returned outcome { declared == outcome }
   }
 
   forecast = Forecast { interval: round.interval, demand: game.demand_mw[round.interval - 1] }
