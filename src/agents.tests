@@ -1,4 +1,5 @@
 import exec { FakeExec, FakeStreams, Script, ScriptStep, Scripts }
+import net
 import sim
 
 with Exec, Scripts = FakeExec.new(), Net = FakeStreams.new()
@@ -109,6 +110,28 @@ test "what an agent wrote before it crashed is kept" {
   with Agents = processes_for([[:stdout("bid 1"), :stderr("out of coal\n")]]) {
     expect collect(1).map(event => event.action)
       == [:unfinished("bid 1"), :stderr("out of coal\n"), :ended("it exited with code 0")]
+  }
+}
+
+// Keeps an agent's pipes open after it has ended, as a sandbox's daemon may.
+data HeldPipes {}
+
+HeldPipes is Scripts {
+  forward put, time_until_room, shut, moved, is_open, held_by, child_with_pid
+
+  fn take(self, pipe: net.ConnId, edit into: List<u8>, limit: Int) -> Scripts.take {
+    result = Scripts.take(pipe, edit into, limit)
+    if result is :closed { :soon(24h.ms()) } else { result }
+  }
+}
+
+test "a crash counts when it happens, even if something holds the agent's pipes open" {
+  steps: List<ScriptStep> = [:stdout("bid 1\n"), :sleep(400ms), :stderr("out of coal\n")]
+  with Scripts = HeldPipes {} {
+    with Net = FakeStreams.new(), Agents = processes_for([steps]) {
+      expect collect(1).map(event => event.action)
+        == [:wrote("bid 1"), :stderr("out of coal\n"), :ended("it exited with code 0")]
+    }
   }
 }
 
