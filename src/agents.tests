@@ -135,6 +135,33 @@ test "a crash counts when it happens, even if something holds the agent's pipes 
   }
 }
 
+type MsInWindow = Int where 0 <= it < 500
+type ErrorBytes = Int where 0 <= it <= 200_000
+
+test "any crash is seen at once, with the agent's last words, and costs it only that interval" (
+  after_ms: MsInWindow,
+  error_bytes: ErrorBytes,
+) {
+  errors = "x".repeat(error_bytes) + "out of coal\n"
+  steps: List<ScriptStep> = [
+    :sleep(Duration.from_ms(after_ms)),
+    :stderr(errors),
+    :stdout("bid 1\n"),
+  ]
+  actions: List<Action> = [
+    :wrote("bid 1"),
+    :stderr(errors.last_bytes(2000)),
+    :ended("it exited with code 0"),
+  ]
+  with Scripts = HeldPipes {} {
+    with Net = FakeStreams.new(), Agents = processes_for([answer("back\n", 5ms)]) {
+      Exec.register_once("agent0", Script { steps })
+      expect collect(1) == actions.map(action => Event { unit: 1, after_ms, action })
+      expect collect(2) == [Event { unit: 1, after_ms: 5, action: :wrote("back") }]
+    }
+  }
+}
+
 test "a program that can't be run has ended" {
   with Agents = processes_for([[]]) {
     Exec.register("agent0", Script { runnable: false })
