@@ -70,10 +70,13 @@ pub fn AgentProcesses.finish(edit self, grace: Duration) {
 fn AgentProcesses.start_missing(edit self) {
   missing = @players.filter(player => not @running.any((_, agent) => agent.unit == player.number))
   results = tasks.map(missing, player => start(player))
+
+  // An exit counts at once, even if something outside the agent still holds its pipes open.
+  stop = exec.StopOptions { read_after: 0s }
   for index, result in take results {
     id = @next_id
     @next_id += 1
-    if not @children.add(id, result) { panic("a process id is never reused") }
+    if not @children.add(id, result, stop: stop) { panic("a process id is never reused") }
     @running[id] = Agent { unit: missing[index].number, output: AgentOutput.new() }
     send(edit @children, id, protocol.greeting(missing[index]))
   }
