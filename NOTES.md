@@ -10,13 +10,24 @@
 - **Should bidding close early once everyone has answered?** The spec says "a fixed time", so the
   window always runs in full. Whether an agent that bids and then crashes is tripped therefore
   doesn't depend on how fast its rivals are.
+- **Should the coordinator's own trouble trip a unit?** It does. If it's suspended past a deadline,
+  as by Ctrl-Z, the bids that it hadn't read are late. If it runs out of open files, as it does at
+  about 145 agents under a hard limit of 1,024, the rest are tripped as crashed. It could instead
+  rerun the interval or stop the game.
+- **Should a line with no line feed be thrown away at the deadline?** It's kept, so that a late bid
+  can arrive in pieces. But then the agent's next line is joined to it, so one forgotten line feed
+  also costs the next interval, however good that bid is.
+- **Should a crashed agent get its instruction?** The spec says that each agent does. One that has
+  crashed or been killed isn't running, and isn't sent it after its restart either.
+- **Should a game go on when its log's pipe is closed?** It ends, as other commands do, so quitting
+  `| less` stops a class's game. It could go on, as it does when the log's disk is full.
 
 ## Rules that must always hold
 1. The instructions add up to the demand exactly, in whole megawatts, or else the rest is declared
    as a shortfall.
 2. No block is used while a cheaper one is left unused, and ties go to the lower unit number.
 3. An agent that is silent, late, garbled or crashed is tripped for that interval, and a tripped
-   unit is dispatched zero. One team's agent never trips another's unit or stops the game.
+   unit is dispatched zero. No agent's output or exit trips another's unit or stops the game.
 4. An interval is flagged short of reserve unless the spare capacity on online units covers the
    largest unit still online.
 5. No instruction goes out until every agent has bid or been declared tripped.
@@ -25,12 +36,13 @@
 ## Other rules
 - The clearing price is that of the dearest block in use, even in a shortfall. There's no price cap.
 - A block may be used in part. A block of 0 MW is allowed, and never sets the price.
+- A price may be spelled in any way that comes to whole cents, such as `+5`, `.5`, `5.000` or `1e2`.
 - A demand, a capacity or a block is at most 1,000,000,000 MW.
 - A bid is timed when the coordinator reads its line feed, in whole milliseconds. An agent's
   start-up counts against its first window.
-- A late agent's trip says `silent`, as that's all that is known at the deadline. Its bid is logged
-  as `late` when it arrives, and doesn't affect the next interval. Nothing that arrives after the
-  last interval is logged or recorded.
+- A late agent's trip says `silent`, as that's all that is known at the deadline. A bid for an
+  earlier interval is logged as `late` when it arrives, even a second one, and only counts toward
+  the limits on output. Nothing that arrives after the last interval is logged or recorded.
 - Any exit is a crash, even with code 0 or after a good bid, and so is a program that can't be
   started. The agent is started again for the next interval. A silent or garbled one keeps running.
 - A crash or a stray line counts against the interval in which it's seen. So an agent that crashes
@@ -43,8 +55,10 @@
 - After the last interval, agents get one more bid window in which to exit, and are then killed.
   Whatever an agent started ends with it.
 - Stopping the coordinator kills the agents. The intervals that had closed can still be replayed.
-- If the log's reader falls behind, as under `| less`, the game waits for it between intervals, before
-  the instructions go out. That costs the agents none of their time.
+- If the log's reader falls behind, as under `| less`, the game waits for it between intervals,
+  before the instructions go out. That costs the agents none of their time.
+- An interval is recorded just before its instructions go out. So if a game stops at that moment,
+  its replay has one interval that the agents were never told about.
 - The game stops if its recording can't be written. If only the log can't be, as on a full disk, the
   game goes on and exits with 101, and a replay prints the log. But closing the log's pipe, as
   `| head` does, ends the game with 141.

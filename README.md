@@ -18,11 +18,14 @@ don't follow from them.
 
 A game file such as [demo/game.json](demo/game.json) gives `bid_window_ms`, the `demand_mw` of each
 interval, and the `units`, each with a `number`, a `capacity_mw` and its agent's `command`. Commands
-run in the current folder. **Agents run with your rights,** so they could read each other's files
-or change the recording. If that matters, begin each command with a sandbox of your choice.
+run in the current folder. **Agents run with your rights,** so they could read each other's files,
+change the recording, or kill a rival or the coordinator. If that matters, begin each command with a
+sandbox of your choice.
 
 The exit code is 0 for a game that was played to its end, whatever tripped. It's 1 if the recording
 fails midway, is damaged or disagrees with its replay, and 2 for a wrong argument or unusable file.
+It's 101 if the log couldn't be written, and 141 if its pipe was closed. A recording that ends after
+a whole interval is replayed as far as it goes, with a notice, and doesn't count as damaged.
 
 ## The log
 Each line has a level, a kind and `name=value` fields, as in:
@@ -86,8 +89,13 @@ where an instruction is handed on for sending, or a result for recording or logg
   In each, every unit's own instruction was handed on once, and no other.
 - No instruction is handed on until the interval has been handed to the recording without an error,
   and every unit's bid or trip to the log. Both are given just what was cleared.
-- A replay finds that an interval differs exactly when the instructions that it works out aren't the
-  recorded ones in every part, including the price and the trip. It starts no program.
+- The log so far has been flushed whenever the agents' clock is read, so none of it is left to be
+  written during their time.
+- A replay reports that an interval differs exactly when the instructions that it works out aren't
+  the recorded ones in every part, including the price and the trip. That holds even if a later line
+  is damaged.
+- A replay exits with 0 only if it read to the end of the file, reran and logged every interval in
+  it, and found no difference. It starts no program.
 
 **Checked when a file is read:** that unit numbers are distinct, and quantities are in range.
 
@@ -96,9 +104,10 @@ where an instruction is handed on for sending, or a result for recording or logg
 - Writing each forecast and instruction to the right process.
 - Which of several faults is given as a trip's reason.
 - The log's text and levels, its `late`, `stderr` and `block` lines, and `largest_unit_mw`.
+- Printing the message for an interval that differs.
 - That a recording survives a crash and reads back as it was written, so that a replay matches its
   game.
-- The exit codes, and that no agent can make the coordinator crash or hang.
+- The other exit codes, and that no agent's output or exit can make the coordinator crash or hang.
 
 The tests compare generated games with a plain model, simulate crashes and disk failures, and run
 real processes that hang, flood and crash.

@@ -1,6 +1,6 @@
 #!/bin/sh
-# Plays games whose log is left unread for a while, as under `| less`. That mustn't use up any of the
-# agents' time, either to bid or to exit.
+# Plays games whose log is left unread for a while, as under `| less`. That mustn't use up any of
+# the agents' time, either to bid or to exit.
 set -eu
 
 # Takes a moment over each line, and keeps what it's told. Its 70 blocks make over 4 KiB of log.
