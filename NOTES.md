@@ -1,26 +1,7 @@
 # Notes
 
 ## Open questions about the spec
-- **What do "spare capacity" and "the largest unit" measure?** Both are taken from the rated
-  capacities in the game file. So megawatts that an online unit chose not to offer still count as
-  spare, and an interval in which teams withhold can have a shortfall without being short of
-  reserve. If only offered megawatts should count, more intervals would be flagged.
-- **Is an interval with no unit online short of reserve?** Here it isn't, since there's no unit to
-  cover. Its whole demand is declared as a shortfall.
-- **Should bidding close early once everyone has answered?** The spec says "a fixed time", so the
-  window always runs in full. Whether an agent that bids and then crashes is tripped therefore
-  doesn't depend on how fast its rivals are.
-- **Should the coordinator's own trouble trip a unit?** It does. If it's suspended past a deadline,
-  as by Ctrl-Z, the bids that it hadn't read are late. If it runs out of open files, as it does at
-  about 145 agents under a hard limit of 1,024, the rest are tripped as crashed. It could instead
-  rerun the interval or stop the game.
-- **Should a line with no line feed be thrown away at the deadline?** It's kept, so that a late bid
-  can arrive in pieces. But then the agent's next line is joined to it, so one forgotten line feed
-  also costs the next interval, however good that bid is.
-- **Should a crashed agent get its instruction?** The spec says that each agent does. One that has
-  crashed or been killed isn't running, and isn't sent it after its restart either.
-- **Should a game go on when its log's pipe is closed?** It ends, as other commands do, so quitting
-  `| less` stops a class's game. It could go on, as it does when the log's disk is full.
+None.
 
 ## Rules that must always hold
 1. The instructions add up to the demand exactly, in whole megawatts, or else the rest is declared
@@ -28,16 +9,17 @@
 2. No block is used while a cheaper one is left unused, and ties go to the lower unit number.
 3. An agent that is silent, late, garbled or crashed is tripped for that interval, and a tripped
    unit is dispatched zero. No agent's output or exit trips another's unit or stops the game.
-4. An interval is flagged short of reserve unless the spare capacity on online units covers the
-   largest unit still online.
+4. An interval's reserve is `ok` exactly when the offers meet the demand, and still would without
+   those of any one online unit. Megawatts that weren't offered aren't reserve.
 5. No instruction goes out until every agent has bid or been declared tripped.
-6. A replay reaches the same result as the game that it recorded.
+6. A replay reaches the same result as the game that it recorded, and prints the same log.
 
 ## Other rules
 - The clearing price is that of the dearest block in use, even in a shortfall. There's no price cap.
 - A block may be used in part. A block of 0 MW is allowed, and never sets the price.
 - A price may be spelled in any way that comes to whole cents, such as `+5`, `.5`, `5.000` or `1e2`.
 - A demand, a capacity or a block is at most 1,000,000,000 MW.
+- The bid window always runs in full, even if every agent has answered.
 - A bid is timed when the coordinator reads its line feed, in whole milliseconds. An agent's
   start-up counts against its first window.
 - A late agent's trip says `silent`, as that's all that is known at the deadline. A bid for an

@@ -22,6 +22,14 @@ run in the current folder. **Agents run with your rights,** so they could read e
 change the recording, or kill a rival or the coordinator. If that matters, begin each command with a
 sandbox of your choice.
 
+**The coordinator's own trouble trips units,** and a replay upholds those trips.
+- Don't suspend it, as with Ctrl-Z. If a deadline passes meanwhile, the bids that it hadn't read are
+  late, and their units are tripped as silent.
+- Allow about 7 open files for each agent. About 140 agents fit under a hard limit of 1,024, and the
+  rest are tripped as crashed, with `too many files are open`. `ulimit -Hn` shows that limit, and the
+  soft one doesn't matter. To allow more, have an administrator raise it, as with `nofile` in
+  limits.conf on Linux, and log in again. 4,096 is enough for about 580 agents.
+
 The exit code is 0 for a game that was played to its end, whatever tripped. It's 1 if the recording
 fails midway, is damaged or disagrees with its replay, and 2 for a wrong argument or unusable file.
 It's 101 if the log couldn't be written, and 141 if its pipe was closed. A recording that ends after
