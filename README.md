@@ -51,7 +51,12 @@ Each line has a level, a kind and `name=value` fields, as in:
 | `dispatch` | unit, with its megawatts |
 | `cleared` | interval, with its shortfall, clearing price and reserve |
 
-`trip` and `late` are warnings, and so is `cleared` if there's a shortfall or the reserve is short.
+Only offered megawatts count as reserve. `spare_mw` is all that the online units offered, at any
+price, less what was dispatched. `largest_unit_mw` is the most that one of them offered over all of
+its blocks, or 0 if none is online. The reserve is `short` if `spare_mw` is less than that, or if
+there's any shortfall. A replay logs an older recording by this rule too.
+
+`trip` and `late` are warnings, and so is `cleared` if the reserve is short.
 
 ## Writing an agent
 An agent keeps running, reads lines from standard input and writes lines to standard output.
@@ -89,8 +94,8 @@ where an instruction is handed on for sending, or a result for recording or logg
 - A unit sells all that it offered below the clearing price, and nothing that it offered above it.
   It sells at that price only if every lower unit number has sold all that it offered there.
 - Every unit's instruction has the same price, which is that of the dearest block in use.
-- An interval is short of reserve exactly when losing one of the online units would leave the others
-  too little capacity for what's dispatched.
+- The reserve is `ok` exactly when the offers meet the demand, and still would without those of any
+  one online unit. The spare megawatts and the largest unit are as "The log" defines them.
 
 **The game and its replay**
 - A game that reaches its end has played every interval once, in order, with that interval's demand.
@@ -111,7 +116,7 @@ where an instruction is handed on for sending, or a result for recording or logg
 - Starting, timing and stopping the agents, splitting their output into lines, and its limits.
 - Writing each forecast and instruction to the right process.
 - Which of several faults is given as a trip's reason.
-- The log's text and levels, its `late`, `stderr` and `block` lines, and `largest_unit_mw`.
+- The log's text and levels, and its `late`, `stderr` and `block` lines.
 - Printing the message for an interval that differs.
 - That a recording survives a crash and reads back as it was written, so that a replay matches its
   game.

@@ -12,7 +12,7 @@ pub type UnitNumber = Int where it >= 1
 pub data Block { mw: Megawatts, price: Price }
 
 // A unit as it stands when bidding has closed. Its bid is none if it has tripped.
-pub data Unit { number: UnitNumber, capacity: Megawatts, bid: List<Block>? }
+pub data Unit { number: UnitNumber, bid: List<Block>? }
 
 // A block, and the unit that offered it.
 pub data Offer { unit: UnitNumber, mw: Megawatts, price: Price }
@@ -28,10 +28,12 @@ pub data Dispatch {
   reserve: Reserve,
 }
 
-// The unused capacity of the online units, and the capacity of the largest of them.
-pub data Reserve { spare: Int, largest_unit: Megawatts }
+// The megawatts that were offered but not dispatched, and the most that one unit offered.
+pub data Reserve { spare: Int, largest_unit: Int }
 
-pub fn Reserve.is_short(self) -> Bool { @spare < @largest_unit }
+pub fn Dispatch.is_short_of_reserve(self) -> Bool {
+  @shortfall > 0 or @reserve.spare < @reserve.largest_unit
+}
 
 pub spec fn offered(unit: Unit) -> Int {
   blocks = unit.bid else return 0
@@ -47,10 +49,6 @@ pub spec fn offered_up_to(blocks: [Block], price: Price) -> Int {
 }
 
 spec fn blocks_of(unit: Unit) -> [Block] { unit.bid else [] }
-
-spec fn online_capacity(units: [Unit]) -> Int {
-  units.sum(unit => if unit.bid is none { 0 } else { unit.capacity })
-}
 
 pub spec fn have_distinct_numbers(units: [Unit]) -> Bool {
   every i in 0..units.size {
@@ -136,12 +134,16 @@ pub fn dispatch(units: [Unit], demand: Megawatts) -> Dispatch {
     any i, unit in units { result.outputs[i] > offered_below(blocks_of(unit), price) }
   }
 
-  // An interval is flagged exactly when losing some online unit would leave too little capacity to
-  // carry what's dispatched.
-  claim result.reserve.spare == online_capacity(units) - result.outputs.sum()
-  claim result.reserve.is_short() == any lost in units {
-    lost.bid is not none and online_capacity(units) - lost.capacity < result.outputs.sum()
-  }
+  // The reserve counts only what was offered.
+  spec total = units.sum(unit => offered(unit))
+  claim result.reserve.spare == total - result.outputs.sum()
+  claim every unit in units { offered(unit) <= result.reserve.largest_unit }
+  claim result.reserve.largest_unit == 0
+    or any unit in units { offered(unit) == result.reserve.largest_unit }
+
+  // It's enough exactly when the offers meet the demand, and still would without any one unit's.
+  claim (not result.is_short_of_reserve())
+    == (total >= demand and every lost in units { total - offered(lost) >= demand })
 
   awards = fill(merit_order(units), demand)
   proof awards_are_shared_out(units, awards)
@@ -170,14 +172,12 @@ pub fn dispatch(units: [Unit], demand: Megawatts) -> Dispatch {
 }
 
 fn reserve(units: [Unit], served: Int) -> Reserve {
-  claim result.spare == online_capacity(units) - served
-  claim every unit in units { unit.bid is none or unit.capacity <= result.largest_unit }
-  claim result.largest_unit == 0 or any unit in units {
-    unit.bid is not none and unit.capacity == result.largest_unit
-  }
+  claim result.spare == units.sum(unit => offered(unit)) - served
+  claim every unit in units { offered(unit) <= result.largest_unit }
+  claim result.largest_unit == 0 or any unit in units { offered(unit) == result.largest_unit }
 
-  capacities = units.filter(unit => unit.bid is not none).map(unit => unit.capacity)
-  Reserve { spare: capacities.sum() - served, largest_unit: capacities.max() else 0 }
+  totals = units.map(unit => unit.bid?.sum(block => block.mw) else 0)
+  Reserve { spare: totals.sum() - served, largest_unit: totals.max() else 0 }
 }
 
 fn Unit.offers(self) -> List<Offer> {

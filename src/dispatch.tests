@@ -1,8 +1,8 @@
 fn online(number: UnitNumber, blocks: [(Megawatts, Price)]) -> Unit {
-  Unit { number, capacity: 100, bid: blocks.map(((mw, price)) => Block { mw, price }) }
+  Unit { number, bid: blocks.map(((mw, price)) => Block { mw, price }) }
 }
 
-fn tripped(number: UnitNumber) -> Unit { Unit { number, capacity: 100, bid: none } }
+fn tripped(number: UnitNumber) -> Unit { Unit { number, bid: none } }
 
 test "the cheapest blocks are used first, and the last one sets the price" {
   outcome = dispatch([online(1, [(40, 50), (60, 10)]), online(2, [(100, 25.50)])], 130)
@@ -30,22 +30,24 @@ test "what the online units didn't offer is a shortfall" {
   expect dispatch([], 100).shortfall == 100
 }
 
-test "the spare capacity has to cover the largest online unit" {
-  units = [online(1, [(100, 10)]), Unit { ..online(2, [(60, 20)]), capacity: 60 }]
-  expect dispatch(units, 60).reserve == Reserve { spare: 100, largest_unit: 100 }
-  expect not dispatch(units, 60).reserve.is_short()
-  expect dispatch(units, 61).reserve.is_short()
+test "the spare megawatts have to cover all that any one unit offered, at any price" {
+  units = [online(1, [(40, 10)]), online(2, [(25, 20), (25, 90)]), online(3, [(30, 30)])]
+  expect dispatch(units, 70).reserve == Reserve { spare: 50, largest_unit: 50 }
+  expect not dispatch(units, 70).is_short_of_reserve()
+  expect dispatch(units, 71).is_short_of_reserve()
 }
 
 test "a tripped unit gives no reserve and needs none" {
-  units = [Unit { ..tripped(1), capacity: 900 }, online(2, [(100, 10)]), online(3, [(100, 10)])]
+  units = [tripped(1), online(2, [(100, 10)]), online(3, [(100, 10)])]
   expect dispatch(units, 50).reserve == Reserve { spare: 150, largest_unit: 100 }
-  expect not dispatch([tripped(1)], 50).reserve.is_short()
+  expect not dispatch(units, 50).is_short_of_reserve()
 }
 
-test "capacity that an online unit didn't offer is spare" {
-  outcome = dispatch([online(1, [(30, 10)]), online(2, [])], 50)
-  expect outcome.reserve == Reserve { spare: 170, largest_unit: 100 }
+test "with no offers, the reserve is short unless there's no demand" {
+  units = each<List<Unit>>([], [tripped(1)], [online(1, []), online(2, [(0, 10)])])
+  expect dispatch(units, 5).reserve == Reserve { spare: 0, largest_unit: 0 }
+  expect dispatch(units, 5).is_short_of_reserve()
+  expect not dispatch(units, 0).is_short_of_reserve()
 }
 
 // These ranges are small, so that ties and exact fits are common.
@@ -87,4 +89,11 @@ test "matches buying one megawatt at a time" (
   expect outcome.outputs == outputs
   expect outcome.shortfall == shortfall
   expect outcome.clearing_price == price
+
+  // The reserve is what's still for sale, and is enough if no one unit's loss causes a shortfall.
+  expect outcome.reserve.spare == for_sale.size
+  expect outcome.is_short_of_reserve()
+    == (shortfall > 0 or units.any(lost => {
+      dispatch(units.filter(unit => unit.number != lost.number), demand).shortfall > 0
+    }))
 }

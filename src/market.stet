@@ -22,15 +22,7 @@ spec fn Outcome.blocks(self, i: Int) -> [Block] {
   if @standings.get(i) is some((_, :bid(bid))) { bid.blocks } else { [] }
 }
 
-spec fn Outcome.online_capacity(self, game: Game) -> Int {
-  range_list(0, game.units.size).sum(i => {
-    if @standings.get(i) is some((_, :bid(_))) and game.units.get(i) is some(player) {
-      player.capacity_mw
-    } else {
-      0
-    }
-  })
-}
+spec fn Outcome.offered_by(self, i: Int) -> Int { @blocks(i).sum(block => block.mw) }
 
 pub fn clear(game: Game, forecast: Forecast, events: [Event]) -> Outcome {
   // The instructions, and not just the dispatch behind them, meet the demand.
@@ -67,7 +59,7 @@ pub fn clear(game: Game, forecast: Forecast, events: [Event]) -> Outcome {
 
   // The instructions follow from the accepted blocks. A shortfall is only what nobody offered.
   spec served = result.instructions.sum(instruction => instruction.mw)
-  spec offered = range_list(0, game.units.size).sum(i => result.blocks(i).sum(block => block.mw))
+  spec offered = range_list(0, game.units.size).sum(i => result.offered_by(i))
   claim served == min(forecast.demand, offered)
   claim (result.dispatch.clearing_price is none) == (served == 0)
 
@@ -99,11 +91,21 @@ pub fn clear(game: Game, forecast: Forecast, events: [Event]) -> Outcome {
     }
   }
 
-  // The reserve is short exactly when the others couldn't make up for losing some online unit.
-  claim result.dispatch.reserve.spare == result.online_capacity(game) - served
-  claim result.dispatch.reserve.is_short() == any i, lost in game.units {
-    result.standings[i].1 is :bid(_) and result.online_capacity(game) - lost.capacity_mw < served
+  // The reserve counts only what was offered.
+  spec reserve = result.dispatch.reserve
+  claim reserve.spare == offered - served
+  claim every i in 0..game.units.size { result.offered_by(i) <= reserve.largest_unit }
+  claim reserve.largest_unit == 0
+    or any i in 0..game.units.size { result.offered_by(i) == reserve.largest_unit }
+
+  // It's enough exactly when the offers meet the demand, and still would without those of any one
+  // online unit.
+  spec survives_any_loss = every lost in 0..game.units.size {
+    if result.standings[lost].1 is :bid(_) { offered - result.offered_by(lost) >= forecast.demand }
   }
+
+  claim result.dispatch.is_short_of_reserve()
+    == not (offered >= forecast.demand and survives_any_loss)
 
   window = Window { interval: forecast.interval, length_ms: game.bid_window_ms }
   var standings = List<(UnitNumber, Standing)>(), units = List<Unit>()
@@ -134,21 +136,14 @@ pub fn clear(game: Game, forecast: Forecast, events: [Event]) -> Outcome {
     instructions,
   }
 
-  prove every i, unit in units {
-    dispatch.offered(unit) == outcome.blocks(i).sum(block => block.mw)
-  }
-
+  prove every i, unit in units { dispatch.offered(unit) == outcome.offered_by(i) }
   prove units.sum(unit => dispatch.offered(unit))
-    == range_list(0, game.units.size).sum(i => outcome.blocks(i).sum(block => block.mw))
+    == range_list(0, game.units.size).sum(i => outcome.offered_by(i))
   outcome
 }
 
 fn unit_of(player: Player, standing: Standing) -> Unit {
-  Unit {
-    number: player.number,
-    capacity: player.capacity_mw,
-    bid: if standing is :bid(bid) { bid.blocks } else { none },
-  }
+  Unit { number: player.number, bid: if standing is :bid(bid) { bid.blocks } else { none } }
 }
 
 fn late_bids(window: Window, events: [Event]) -> List<LateBid> {

@@ -25,12 +25,12 @@ test "a unit that crashes after bidding is left out, and the others make up for 
   before = second_interval(bids)
   expect before.lines()
     == "dispatch 2 150 20.00 online\ndispatch 2 0 20.00 online\ndispatch 2 0 20.00 online\n"
-  expect not before.dispatch.reserve.is_short()
+  expect not before.dispatch.is_short_of_reserve()
 
   after = second_interval(bids + [Event { unit: 1, after_ms: 20, action: :ended("killed") }])
   expect after.lines()
     == "dispatch 2 0 70.00 crashed\ndispatch 2 100 70.00 online\ndispatch 2 50 70.00 online\n"
-  expect after.dispatch.reserve.is_short()
+  expect after.dispatch.is_short_of_reserve()
 }
 
 test "a late bid is reported, and never dispatched" {

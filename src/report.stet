@@ -98,8 +98,8 @@ fn log_dispatch(outcome: Outcome) {
 
 fn log_summary(outcome: Outcome) {
   plan = outcome.dispatch
-  level: logging.Level = if plan.shortfall > 0 or plan.reserve.is_short() { :warn } else { :info }
-  reserve: LogLine = if plan.reserve.is_short() { "short" } else { "ok" }
+  level: logging.Level = if plan.is_short_of_reserve() { :warn } else { :info }
+  reserve: LogLine = if plan.is_short_of_reserve() { "short" } else { "ok" }
   log(level, "cleared", outcome.forecast.interval, [
     ("demand_mw", "{outcome.forecast.demand}"),
     ("shortfall_mw", "{plan.shortfall}"),

@@ -22,7 +22,7 @@ test "the log has the bids, the merit order, the dispatch, the price and the res
     info: block interval=2 unit=1 price=50.00 offered_mw=40 used_mw=0
     info: dispatch interval=2 unit=1 mw=60
     info: dispatch interval=2 unit=2 mw=10
-    info: cleared interval=2 demand_mw=70 shortfall_mw=0 price=25.50 spare_mw=130 largest_unit_mw=100 reserve=ok
+    info: cleared interval=2 demand_mw=70 shortfall_mw=0 price=25.50 spare_mw=120 largest_unit_mw=100 reserve=ok
     """
 }
 
@@ -34,16 +34,17 @@ test "trips, late bids, a shortfall and a lack of reserve are warnings" {
     info: block interval=2 unit=2 price=30.00 offered_mw=60 used_mw=60
     info: dispatch interval=2 unit=1 mw=0
     info: dispatch interval=2 unit=2 mw=60
-    warn: cleared interval=2 demand_mw=70 shortfall_mw=10 price=30.00 spare_mw=40 largest_unit_mw=100 reserve=short
+    warn: cleared interval=2 demand_mw=70 shortfall_mw=10 price=30.00 spare_mw=0 largest_unit_mw=60 reserve=short
     """
 }
 
-test "a shortfall and a lack of reserve are each a warning without the other" {
-  // The reserve covers up to 100 MW, and a unit that withholds can cause a shortfall before that.
+test "a lack of reserve is a warning, with a shortfall or without" {
   (demand, offered, expected) = each<(dispatch.Megawatts, Int, Str)>(
     (100, 100, "info: shortfall_mw=0 reserve=ok"),
     (101, 100, "warn: shortfall_mw=0 reserve=short"),
-    (41, 20, "warn: shortfall_mw=1 reserve=ok"),
+    (41, 20, "warn: shortfall_mw=1 reserve=short"),
+    (1, 0, "warn: shortfall_mw=1 reserve=short"),
+    (0, 0, "info: shortfall_mw=0 reserve=ok"),
     (201, 100, "warn: shortfall_mw=1 reserve=short"),
   )
   bid = Action.wrote("bid 2 {offered}@10")
@@ -51,6 +52,16 @@ test "a shortfall and a lack of reserve are each a warning without the other" {
   [level, "cleared", _, _, shortfall, _, _, _, reserve] =
     summary.words().list() else panic("the log doesn't end with a summary")
   expect "{level} {shortfall} {reserve}" == expected
+}
+
+test "capacity that wasn't offered is neither spare nor in need of cover" {
+  bid = Action.wrote("bid 2 10@21")
+  (demand, ending) = each<(dispatch.Megawatts, Str)>(
+    (150, "shortfall_mw=130 price=21.00 spare_mw=0 largest_unit_mw=10 reserve=short"),
+    (20, "shortfall_mw=0 price=21.00 spare_mw=0 largest_unit_mw=10 reserve=short"),
+    (10, "shortfall_mw=0 price=21.00 spare_mw=10 largest_unit_mw=10 reserve=ok"),
+  )
+  expect log_of(demand, [(1, bid), (2, bid)]).ends_with(ending)
 }
 
 test "every late bid, line of standard error and block is logged" {

@@ -82,24 +82,25 @@ data Cleared { outputs: List<Int>, price: Text, summary: Text }
 
 // Buys one megawatt at a time.
 fn model(interval: Int, demand: Demand, turns: [Turn]) -> Cleared {
-  var for_sale = List<(Int, Int, Int)>(), capacities = List<Int>()
-  for index, (number, capacity) in units {
+  var for_sale = List<(Int, Int, Int)>(), offers = List<Int>()
+  for index, (number, _) in units {
     if turns[index].conduct().status != "online" { continue }
-    capacities.push(capacity)
+    offers.push(turns[index].blocks.sum(block => block.0))
     for (mw, price) in turns[index].blocks { for_sale.grow_by(mw, (price, number, index)) }
   }
 
   for_sale.sort()
   bought = for_sale.first_items(demand)
   price = if bought.last() is some((dollars, _, _)) { "{dollars}.00" } else { "none" }
-  (spare, largest) = (capacities.sum() - bought.size, capacities.max() else 0)
-  level = if bought.size == demand and spare >= largest { "info" } else { "warn" }
+  (spare, largest) = (for_sale.size - bought.size, offers.max() else 0)
+  is_secure = for_sale.size >= demand and offers.all(lost => for_sale.size - lost >= demand)
+  (level, reserve) = if is_secure { ("info", "ok") } else { ("warn", "short") }
   Cleared {
     outputs: List.filled_by(units.size, index => bought.count(megawatt => megawatt.2 == index)),
     price,
     summary: "{level}: cleared interval={interval} demand_mw={demand} "
       + "shortfall_mw={demand - bought.size} price={price} spare_mw={spare} "
-      + "largest_unit_mw={largest} reserve={if spare >= largest { "ok" } else { "short" }}",
+      + "largest_unit_mw={largest} reserve={reserve}",
   }
 }
 
