@@ -70,6 +70,9 @@ An agent keeps running, reads lines from standard input and writes lines to stan
 | `dispatch 3 90 35.00 online` | coordinator | Produce 90 MW in interval 3. The clearing price is 35.00. |
 
 - Answer each forecast with one `bid` line. End it with a line feed, and flush it.
+- A line with no line feed by the deadline isn't a bid. If that leaves you silent, and the line isn't
+  blank, the log says `no bid within 500 ms, and its last output has no line feed`, with the game's
+  own window.
 - Megawatts are whole, and add up to at most your capacity. A price has up to two decimal places,
   and may be negative. `bid 3` alone offers nothing, and keeps you online.
 - Any other output but a blank line is garbled, and so is a second bid. Debug on standard error.
@@ -115,7 +118,7 @@ where an instruction is handed on for sending, or a result for recording or logg
 **Only tested**
 - Starting, timing and stopping the agents, splitting their output into lines, and its limits.
 - Writing each forecast and instruction to the right process.
-- Which of several faults is given as a trip's reason.
+- Which of several faults is given as a trip's reason, and a trip's detail.
 - The log's text and levels, and its `late`, `stderr` and `block` lines.
 - Printing the message for an interval that differs.
 - That a recording survives a crash and reads back as it was written, so that a replay matches its

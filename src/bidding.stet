@@ -113,9 +113,7 @@ pub fn standing(window: Window, player: Player, events: [Event]) -> Standing {
     }
   }
 
-  bid = accepted
-    else return :tripped(Trip { reason: :silent, detail: "no bid within {window.length_ms} ms" })
-
+  bid = accepted else return :tripped(silent(window, player, events))
   :bid(bid)
 }
 
@@ -159,6 +157,15 @@ fn read_bid(window: Window, player: Player, line: Str, after_ms: Int) -> Meaning
   }
 
   :bid(Bid { blocks, after_ms })
+}
+
+fn silent(window: Window, player: Player, events: [Event]) -> Trip {
+  lacks_line_feed = events.any(event => {
+    event.unit == player.number and event.action is :unfinished(text) and not text.is_blank()
+  })
+
+  hint = if lacks_line_feed { ", and its last output has no line feed" } else { "" }
+  Trip { reason: :silent, detail: "no bid within {window.length_ms} ms{hint}" }
 }
 
 fn garbled(detail: Str) -> Trip { Trip { reason: :garbled, detail } }

@@ -21,8 +21,22 @@ test "a bid may be for anything up to the unit's capacity" {
 test "an agent that hasn't finished a bid by the deadline is silent" {
   expect verdict([wrote("bid 2 5@1", after_ms: 500)]) == "5 MW"
   expect verdict([wrote("bid 2 5@1", after_ms: 501)]) == "silent: no bid within 500 ms"
-  expect verdict([did(:unfinished("bid 2 5@1"))]) == "silent: no bid within 500 ms"
   expect verdict([]) == "silent: no bid within 500 ms"
+}
+
+test "a silent unit's trip says if its own last output has no line feed" {
+  unfinished = did(:unfinished(each("bid 2 5@1", " thinking")))
+  expect verdict([unfinished])
+    == "silent: no bid within 500 ms, and its last output has no line feed"
+  expect verdict([Event { ..unfinished, unit: 8 }]) == "silent: no bid within 500 ms"
+  expect verdict([did(:unfinished(" \t\r"))]) == "silent: no bid within 500 ms"
+}
+
+test "an unfinished line changes neither a bid nor another kind of trip" {
+  unfinished = did(:unfinished("bid 2 9"))
+  expect verdict([wrote("bid 2 5@1"), unfinished]) == "5 MW"
+  expect verdict([wrote("?"), unfinished]) == "garbled: not a bid for this interval: ?"
+  expect verdict([unfinished, did(:ended("it was killed"))]) == "crashed: it was killed"
 }
 
 test "a late bid neither stands in for this interval's nor spoils it" {

@@ -162,6 +162,28 @@ test "a replay prints the game's log again, without starting an agent" {
   })
 }
 
+test "a recording from an older version replays, and is logged by today's rules" {
+  // This agent's second bid was joined to its first. The instructions that followed stand.
+  recorded = """
+    \{"game":\{"bid_window_ms":700,"demand_mw":[40,40],"units":[\{"number":1,"capacity_mw":50,"command":["a"]}]}}
+    \{"interval":1,"events":[\{"unit":1,"after_ms":700,"action":\{"unfinished":"bid 1 50@10"}}],"instructions":[\{"interval":1,"unit":1,"mw":0,"trip":"silent"}]}
+    \{"interval":2,"events":[\{"unit":1,"after_ms":1,"action":\{"wrote":"bid 1 50@10bid 2 50@10"}}],"instructions":[\{"interval":2,"unit":1,"mw":0,"trip":"silent"}]}
+    """
+  with_game(() => {
+    result = replay_of(recorded)
+    expect result.exit_code == 0 and result.stderr == ""
+    expect result.stdout.trim_end() == """
+      warn: trip interval=1 unit=1 reason=silent detail="no bid within 700 ms, and its last output has no line feed"
+      info: dispatch interval=1 unit=1 mw=0
+      warn: cleared interval=1 demand_mw=40 shortfall_mw=40 price=none spare_mw=0 largest_unit_mw=0 reserve=short
+      warn: trip interval=2 unit=1 reason=silent detail="no bid within 700 ms"
+      warn: late interval=2 unit=1 for_interval=1 after_ms=1
+      info: dispatch interval=2 unit=1 mw=0
+      warn: cleared interval=2 demand_mw=40 shortfall_mw=40 price=none spare_mw=0 largest_unit_mw=0 reserve=short
+      """
+  })
+}
+
 test "a replay works from the agents' outputs, and says if the instructions don't follow" {
   with_game(() => {
     (_, recorded) = play_game()
