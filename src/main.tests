@@ -142,6 +142,30 @@ test "an agent that crashes on its instruction is tripped in the next interval" 
   })
 }
 
+test "a forgotten line feed doesn't trip the next bid" {
+  with_game(() => {
+    Exec.register_once("gas", Script {
+      steps: [
+        :stdout("bid 1 50@10"),
+        :read_until("forecast 2"),
+        :stdout("bid 2 50@10\n"),
+        :read_to_end,
+      ],
+    })
+
+    (log, _) = play_game()
+    expect without_timings(log).lines().filter(line => line.contains(" unit=2 ")) == [
+      `warn: trip interval=1 unit=2 reason=silent detail="no bid within 500 ms, and its last output has no line feed"`,
+      "info: dispatch interval=1 unit=2 mw=0",
+      "info: bid interval=2 unit=2 offered_mw=50",
+      "info: block interval=2 unit=2 price=10.00 offered_mw=50 used_mw=50",
+      "info: dispatch interval=2 unit=2 mw=50",
+    ]
+
+    expect run_command("replay r.jsonl") == CommandResult { stdout: log }
+  })
+}
+
 // Plays the game, and returns its log and its recording.
 fn play_game() -> (Text, Text) {
   result = run_command("run game.json --record r.jsonl")
