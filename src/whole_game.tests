@@ -14,6 +14,9 @@ table Conduct      | status: Str | survives: Bool {
   chatty           | "online"    | true
   silent           | "silent"    | true
   late             | "silent"    | true
+  late_in_part     | "silent"    | true
+  omits_line_feed  | "silent"    | true
+  starts_another   | "online"    | true
   garbles          | "garbled"   | true
   bids_twice       | "garbled"   | true
   overbids         | "garbled"   | true
@@ -55,6 +58,9 @@ fn Turn.steps(self, interval: Int) -> List<ScriptStep> {
     :chatty => [:stderr("thinking\n"), :stdout("\n".repeat(600)), answer]
     :silent | :crashes => []
     :late => [:sleep(550ms), answer]
+    :late_in_part => [:stdout(bid[..2]), :sleep(550ms), :stdout("{bid[2..]}\n")]
+    :omits_line_feed => [:stdout(bid)]
+    :starts_another => [answer, :stdout(bid)]
     :garbles => [answer, :stdout("oops\n")]
     :bids_twice => [answer, answer]
     :overbids => [:stdout("{bid} 13@0\n")]
