@@ -13,6 +13,8 @@ None.
    those of any one online unit. Megawatts that weren't offered aren't reserve.
 5. No instruction goes out until every agent has bid or been declared tripped.
 6. A replay reaches the same result as the game that it recorded, and prints the same log.
+7. Text left unfinished in an earlier interval never trips a unit whose next output is one good bid,
+   made in time.
 
 ## Other rules
 - The clearing price is that of the dearest block in use, even in a shortfall. There's no price cap.
@@ -32,7 +34,15 @@ None.
 - If an agent goes wrong in several ways in one interval, the first is the reason for its trip.
 - An agent that writes over 64 KiB or 1,000 lines to standard output in one interval is tripped as
   garbled, killed, and started again for the next. Line feeds don't count toward the 64 KiB, and a
-  line that's unfinished from an earlier interval does.
+  line that's continued from an earlier interval does.
+- Spaces may come before the `bid` that replaces an unfinished line, as before any bid, but a line
+  feed ends the old line. A longer word, such as `bidder`, continues it.
+- While only spaces or the first letters of `bid` have followed an unfinished line, it doesn't count
+  toward the 64 KiB. If there are still only spaces at the next deadline, it counts then.
+- Only a deadline lets `bid` start a new line. Two bids in one window with no line feed between them
+  are one line, even if the first is a late one.
+- A recording holds lines as they were split in its game. So if an older version joined a bid to an
+  unfinished line, the replay upholds that trip.
 - The log cuts a line of an agent's standard error at 1,000 bytes. The recording has the rest.
 - After the last interval, agents get one more bid window in which to exit, and are then killed.
   Whatever an agent started ends with it.

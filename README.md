@@ -73,6 +73,11 @@ An agent keeps running, reads lines from standard input and writes lines to stan
 - A line with no line feed by the deadline isn't a bid. If that leaves you silent, and the line isn't
   blank, the log says `no bid within 500 ms, and its last output has no line feed`, with the game's
   own window.
+- If what you write after that deadline begins with the word `bid`, it starts a new line, however
+  it's split between writes. The unfinished text is dropped, so it isn't logged as late and doesn't
+  count toward your limits on output. A forgotten line feed costs you only the one interval.
+- Anything else continues the old line. So `bid 1 50@1` before the deadline, and `0` with a line feed
+  after it, is a late bid, which also costs only interval 1.
 - Megawatts are whole, and add up to at most your capacity. A price has up to two decimal places,
   and may be negative. `bid 3` alone offers nothing, and keeps you online.
 - Any other output but a blank line is garbled, and so is a second bid. Debug on standard error.
@@ -116,7 +121,8 @@ where an instruction is handed on for sending, or a result for recording or logg
 **Checked when a file is read:** that unit numbers are distinct, and quantities are in range.
 
 **Only tested**
-- Starting, timing and stopping the agents, splitting their output into lines, and its limits.
+- Starting, timing and stopping the agents, splitting their output into lines, and its limits. That
+  includes the rule that unfinished text never trips the next good bid.
 - Writing each forecast and instruction to the right process.
 - Which of several faults is given as a trip's reason, and a trip's detail.
 - The log's text and levels, and its `late`, `stderr` and `block` lines.

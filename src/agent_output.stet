@@ -10,7 +10,8 @@ const kept_error_bytes = 2000
 
 pub type AgentOutput {
   line: List<u8> = [],
-  bytes: Size = 0,
+  deadlines: List<Size> = [],  // where each fell in `line`, if the word `bid` may yet follow it
+  bytes: Size = 0,             // in this interval's finished lines
   lines: Size = 0,
   errors: List<u8> = [],
   pub readonly has_flooded: Bool = false,
@@ -18,9 +19,8 @@ pub type AgentOutput {
 
 pub fn AgentOutput.new() -> AgentOutput { AgentOutput {} }
 
-// A line that's still unfinished carries over, and counts against the new interval.
 pub fn AgentOutput.start_interval(edit self) {
-  @bytes = @line.size
+  @bytes = 0
   @lines = 0
   @errors.clear()
 }
@@ -31,17 +31,18 @@ pub fn AgentOutput.add(edit self, chunk: [u8]) -> List<Action> {
   var actions = List<Action>(), rest = chunk
   while not rest.is_empty() and not @has_flooded {
     (piece, after) = rest.cut('\n')
-    if @lines == max_lines or @bytes + piece.size > max_bytes {
-      actions.push(:flooded)
-      @has_flooded = true
-      @line.clear()
+    @line.extend(piece)
+    @drop_replaced_text(is_finished: after is not none)
+
+    // Text that may yet be dropped isn't counted.
+    if @lines == max_lines or @bytes + @line.size - (@deadlines.last() else 0) > max_bytes {
+      actions.push(@flood())
       break
     }
 
-    @bytes += piece.size
-    @line.extend(piece)
     rest = after else break
     actions.push(:wrote(@line.utf8_lossy()))
+    @bytes += @line.size
     @line.clear()
     @lines += 1
   }
@@ -49,9 +50,42 @@ pub fn AgentOutput.add(edit self, chunk: [u8]) -> List<Action> {
   actions
 }
 
+// The word `bid` after a deadline starts a new line. Anything else continues the old one.
+fn AgentOutput.drop_replaced_text(edit self, is_finished: Bool) {
+  start = @deadlines.last_where(at => opening(@line[at..], is_finished) is :bid) else 0
+  @deadlines = @deadlines
+    .filter(at => at > start and opening(@line[at..], is_finished) is :unclear)
+    .map(at => at - start)
+  @line.remove_range(0, start)
+}
+
+type Opening = bid | other | unclear
+
+// Says whether the first word of a line, or of as much of it as has come, is `bid`.
+fn opening(text: [u8], is_finished: Bool) -> Opening {
+  if not is_finished and "bid".bytes.starts_with(text.trim_start()) { return :unclear }
+  if text.words().first() == "bid".bytes { :bid } else { :other }
+}
+
+fn AgentOutput.flood(edit self) -> Action {
+  @has_flooded = true
+  @line.clear()
+  @deadlines.clear()
+  :flooded
+}
+
 pub fn AgentOutput.add_errors(edit self, chunk: [u8]) {
   @errors.extend(chunk.last_items(kept_error_bytes))
   if @errors.size > kept_error_bytes { @errors.remove_range(0, @errors.size - kept_error_bytes) }
+}
+
+// Returns the leftovers. An unfinished line carries over, until it's clear whether a bid replaces
+// it. If it's too long for that, `:flooded` comes first, so that spaces can't pile up for a game.
+pub fn AgentOutput.end_interval(edit self) -> List<Action> {
+  // An earlier deadline only still matters if the first letters of `bid` have followed it.
+  @deadlines = @deadlines.filter(at => not @line[at..].trim_start().is_empty())
+  @deadlines.push(@line.size)
+  if @deadlines[0] > max_bytes { [@flood()] + @leftovers() } else { @leftovers() }
 }
 
 // Returns what `add` hasn't reported, for when the interval or the agent ends.

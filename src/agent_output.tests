@@ -19,7 +19,11 @@ test "a line may end in a later interval, and needn't be UTF-8" {
 fn AgentOutput.play(edit self, text: Str, chunk_size: Int = 1 << 20) -> List<Action> {
   var actions = List<Action>()
   for index, written in text.split('|').list() {
-    if index > 0 { @start_interval() }
+    if index > 0 {
+      if @end_interval().has(:flooded) { actions.push(:flooded) }
+      @start_interval()
+    }
+
     for chunk in written.bytes.chunks(chunk_size) { actions.append(@add(chunk)) }
   }
 
@@ -99,6 +103,31 @@ test "each interval allows 64 KiB, and so does a line that never ends" {
   expect output.add("x".repeat(65_536)).is_empty()
   output.start_interval()
   expect output.add("x") == [:flooded]
+}
+
+test "a line counts in full once it's continued, or if only spaces follow it until a deadline" {
+  (next, actions) = each<(Str, List<Action>)>(
+    ("|\n", [:wrote("x".repeat(65_536))]),
+    ("|bi|d 2\n", [:wrote("bid 2")]),
+    ("|bi||d|\t2\n", [:wrote("bid\t2")]),
+    ("|bidder", [:flooded]),
+    ("|bi\n", [:flooded]),
+    ("| 0", [:flooded]),
+    ("| |", [:flooded]),
+    ("|b|b|", [:flooded]),
+  )
+  var output = AgentOutput.new()
+  expect output.play("x".repeat(65_536) + next, each(1000, 1 << 20)) == actions
+}
+
+test "no line grows without limit, whatever is added to it in each interval" {
+  (padding, ending) = (" ".repeat(each(1, 30_000, 65_533)), each("", "b", "bi", "bid", "x"))
+  var output = AgentOutput.new()
+  for _ in 0..10 {
+    _ = output.play("{padding}{ending}|")
+    expect output.line.size <= 2 * 65_536  // It may hold an old line, and the start of a new one.
+    expect output.deadlines.size <= 2      // Each costs a scan, which the other agents wait for.
+  }
 }
 
 test "nothing after a flood is kept but standard error" {

@@ -109,8 +109,10 @@ fn AgentProcesses.listen(edit self, window: Duration) -> List<Event> {
     while @children.next() is some(news) { events.append(@handle(news, elapsed.ms())) }
   }
 
-  for _, agent in @running {
-    events.append(agent.events(agent.output.leftovers(), elapsed.ms()))
+  for id, edit agent in @running {
+    actions = agent.output.end_interval()
+    if actions.has(:flooded) { @children.stop(id) }
+    events.append(agent.events(actions, elapsed.ms()))
   }
 
   // An agent that flooded was stopped then, but was kept until now for its standard error.

@@ -89,6 +89,17 @@ test "an agent that floods is killed at once" {
   }
 }
 
+test "an agent whose unfinished line is too long at a deadline is killed, and started again" {
+  spaces = ScriptStep.stdout(" ".repeat(40_000))
+  with Agents = processes_for([answer("back\n", 5ms)]) {
+    Exec.register_once("agent0", Script { steps: [spaces, :sleep(600ms), spaces, :sleep(1h)] })
+    expect collect(1).map(event => event.action) == [:unfinished(" ".repeat(40_000))]
+    expect collect(2) == [Event { unit: 1, after_ms: 500, action: :flooded }]
+    expect Exec.signals.has(:kill)
+    expect collect(3) == [Event { unit: 1, after_ms: 5, action: :wrote("back") }]
+  }
+}
+
 test "an agent that floods is started again, even if its end hasn't been seen" {
   with Agents = processes_for([answer("back\n", 5ms)]) {
     Exec.register_once("agent0", Script { steps: [:stdout("x".repeat(70_000)), :sleep(1h)] })
