@@ -166,6 +166,24 @@ test "a forgotten line feed doesn't trip the next bid" {
   })
 }
 
+test "a bid that replaces an unfinished line is judged like any other" {
+  with_game(() => {
+    Exec.register_once("gas", Script {
+      steps: [
+        :stdout("bid 1 50@10"),
+        :read_until("forecast 2"),
+        :stdout("bid 2 101@10\n"),
+        :read_to_end,
+      ],
+    })
+
+    (log, _) = play_game()
+    expect log.contains(`unit=2 reason=garbled detail="it bid 101 MW, but its capacity is 100 MW"`)
+    expect not log.contains("late interval=2 unit=2 ")
+    expect run_command("replay r.jsonl") == CommandResult { stdout: log }
+  })
+}
+
 // Plays the game, and returns its log and its recording.
 fn play_game() -> (Text, Text) {
   result = run_command("run game.json --record r.jsonl")

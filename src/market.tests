@@ -33,6 +33,26 @@ test "a unit that crashes after bidding is left out, and the others make up for 
   expect after.dispatch.is_short_of_reserve()
 }
 
+test "the reserve follows from the online units' offers, and not from their capacities" {
+  (lines, demand, spare, largest_unit, is_short) = each<(
+    [Str; 3],
+    dispatch.Megawatts,
+    Int,
+    Int,
+    Bool,
+  )>(
+    (["bid 2 10@21", "bid 2 10@22", "bid 2 10@23"], 150, 0, 10, true),
+    (["bid 2 10@21", "bid 2 10@22", "bid 2 10@23"], 30, 0, 10, true),
+    (["bid 2 40@10", "bid 2 25@20 25@90", "bid 2 30@30"], 70, 50, 50, false),
+    (["bid 2 40@10", "bid 2 25@20 25@90", "bid 2 30@30"], 71, 49, 50, true),
+    (["bid 2 201@5", "bid 2 60@10", "bid 2 60@10"], 60, 60, 60, false),
+  )
+  events = List.filled_by(3, i => wrote(i + 1, lines[i]))
+  plan = clear(three_units, Forecast { interval: 2, demand }, events).dispatch
+  expect plan.reserve == dispatch.Reserve { spare, largest_unit }
+  expect plan.is_short_of_reserve() == is_short
+}
+
 test "a late bid is reported, and never dispatched" {
   outcome = second_interval([wrote(1, "bid 1 200@20"), wrote(2, "?")])
   expect outcome.lines()
