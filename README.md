@@ -26,8 +26,8 @@ sandbox of your choice.
 - Don't suspend it, as with Ctrl-Z. If a deadline passes meanwhile, the bids that it hadn't read are
   late, and their units are tripped as silent.
 - Allow about 7 open files for each agent. About 140 agents fit under a hard limit of 1,024, and the
-  rest are tripped as crashed, with `too many files are open`. `ulimit -Hn` shows that limit, and the
-  soft one doesn't matter. To allow more, have an administrator raise it, as with `nofile` in
+  rest are tripped as crashed, with `too many files are open`. `ulimit -Hn` shows that limit, and
+  the soft one doesn't matter. To allow more, have an administrator raise it, as with `nofile` in
   limits.conf on Linux, and log in again. 4,096 is enough for about 580 agents.
 
 The exit code is 0 for a game that was played to its end, whatever tripped. It's 1 if the recording
@@ -70,14 +70,15 @@ An agent keeps running, reads lines from standard input and writes lines to stan
 | `dispatch 3 90 35.00 online` | coordinator | Produce 90 MW in interval 3. The clearing price is 35.00. |
 
 - Answer each forecast with one `bid` line. End it with a line feed, and flush it.
-- A line with no line feed by the deadline isn't a bid. If that leaves you silent, and the line isn't
-  blank, the log says `no bid within 500 ms, and its last output has no line feed`, with the game's
-  own window.
+- A line with no line feed by the deadline isn't a bid. If that leaves you silent, and the line
+  isn't blank, the log says `no bid within 500 ms, and its last output has no line feed`, with the
+  game's own window.
 - If what you write after that deadline begins with the word `bid`, it starts a new line, however
   it's split between writes. The unfinished text is dropped, so it isn't logged as late and doesn't
-  count toward your limits on output. A forgotten line feed costs you only the one interval.
-- Anything else continues the old line. So `bid 1 50@1` before the deadline, and `0` with a line feed
-  after it, is a late bid, which also costs only interval 1.
+  count toward the 64 KiB and 1,000 lines that you may write in an interval. So a forgotten line
+  feed costs you only one interval.
+- Anything else continues the old line. So `bid 1 50@1` before the deadline, and `0` with a line
+  feed after it, is a late bid, which also costs only interval 1.
 - Megawatts are whole, and add up to at most your capacity. A price has up to two decimal places,
   and may be negative. `bid 3` alone offers nothing, and keeps you online.
 - Any other output but a blank line is garbled, and so is a second bid. Debug on standard error.
