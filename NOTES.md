@@ -15,11 +15,22 @@ None.
 6. A replay reaches the same result as the game that it recorded, and prints the same log.
 7. Text left unfinished in an earlier interval never trips a unit whose next output is one good bid,
    made in time.
+8. In every interval, the revenues add up to the clearing price times the megawatts served, to the
+   cent, and a tripped unit earns nothing.
+9. No accepted block or clearing price is above the cap.
+10. If every team bids just its costs and none trips, every gain is 0.00.
 
 ## Other rules
-- The clearing price is that of the dearest block in use, even in a shortfall. There's no price cap.
+- The clearing price is that of the dearest block in use, even in a shortfall. A shortfall doesn't
+  raise it to the cap.
 - A block may be used in part. A block of 0 MW is allowed, and never sets the price.
 - A price may be spelled in any way that comes to whole cents, such as `+5`, `.5`, `5.000` or `1e2`.
+  So may an amount in the game file, within JSON's own rules for numbers.
+- One price, cap or penalty is within about 92 quadrillion of zero. A score's sums may be far larger.
+- A `price_cap`, `trip_penalty` or `cost` that's `null` counts as left out.
+- A cost block may be of 0 MW, and its price still can't be above the cap. A unit with no capacity
+  may have the cost `[]`, and is then sent the line `cost` alone.
+- A late bid is ignored even if it's above the cap.
 - A demand, a capacity or a block is at most 1,000,000,000 MW.
 - The bid window always runs in full, even if every agent has answered.
 - A bid is timed when the coordinator reads its line feed, in whole milliseconds. An agent's
@@ -54,3 +65,6 @@ None.
 - The game stops if its recording can't be written. If only the log can't be, as on a full disk, the
   game goes on and exits with 101, and a replay prints the log. But closing the log's pipe, as
   `| head` does, ends the game with 141.
+- `score` checks the recording before it looks for `--unit`. So a damaged recording gives exit 1, even
+  for a unit that isn't in the game.
+- A recording with no intervals is scored as all zeros, with every unit ranked 1.
