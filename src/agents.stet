@@ -5,7 +5,7 @@ import system
 import tasks
 import ./agent_output { AgentOutput }
 import ./bidding { Action, Event }
-import ./dispatch { UnitNumber }
+import ./dispatch { Price, UnitNumber }
 import ./game { Player, WindowMs }
 import ./protocol { Forecast, Instruction }
 
@@ -23,14 +23,15 @@ type Agent { unit: UnitNumber, output: AgentOutput }
 
 pub type AgentProcesses {
   players: List<Player>,
+  price_cap: Price?,
   children: Children<ProcessId>,
   running: Map<ProcessId, Agent> = Map(),
   next_id: ProcessId = 0,
 }
 
-pub fn AgentProcesses.new(take players: List<Player>) -> AgentProcesses {
+pub fn AgentProcesses.new(take players: List<Player>, price_cap: Price?) -> AgentProcesses {
   // An agent that never reads is only ever owed two short lines for each interval.
-  AgentProcesses { players, children: Children.new(max_queued_bytes: system.no_limit) }
+  AgentProcesses { players, price_cap, children: Children.new(max_queued_bytes: system.no_limit) }
 }
 
 pub AgentProcesses is Agents {
@@ -78,7 +79,7 @@ fn AgentProcesses.start_missing(edit self) {
     @next_id += 1
     if not @children.add(id, result, stop: stop) { panic("a process id is never reused") }
     @running[id] = Agent { unit: missing[index].number, output: AgentOutput.new() }
-    send(edit @children, id, protocol.greeting(missing[index]))
+    send(edit @children, id, protocol.greeting(missing[index], @price_cap))
   }
 }
 

@@ -14,7 +14,7 @@ fn processes_for(scripts: [List<ScriptStep>]) -> AgentProcesses {
     players.push(Player { number: index + 1, capacity_mw: 100, command: ["agent{index}"] })
   }
 
-  AgentProcesses.new(players)
+  AgentProcesses.new(players, price_cap: none)
 }
 
 fn collect(interval: game.Interval) -> List<Event> {

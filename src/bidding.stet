@@ -1,6 +1,6 @@
 // Decides whether an agent has bid or tripped, from what it did during one interval.
 import json { Json }
-import ./dispatch { Block, UnitNumber }
+import ./dispatch { Block, Price, UnitNumber }
 import ./game { Interval, Player, WindowMs }
 import ./protocol { TripReason }
 
@@ -15,7 +15,7 @@ pub type Action =
   | stderr(Text)      // the end of what it wrote to standard error, which is only logged
 
 // The interval that's open for bids.
-pub data Window { interval: Interval, length_ms: WindowMs }
+pub data Window { interval: Interval, length_ms: WindowMs, price_cap: Price? }
 
 pub data Bid { blocks: List<Block>, after_ms: Int }
 pub data Trip { reason: TripReason, detail: Text }
@@ -39,6 +39,7 @@ spec fn is_garbled(window: Window, player: Player, event: Event) -> Bool {
   if not is_answer(window, player, event) { return interval > window.interval }
   blocks = protocol.bid_blocks(line) else return true
   blocks.sum(block => block.mw) > player.capacity_mw
+    or (window.price_cap is some(cap) and any block in blocks { block.price > cap })
 }
 
 spec fn is_crash(player: Player, event: Event) -> Bool {
@@ -60,6 +61,11 @@ pub fn standing(window: Window, player: Player, events: [Event]) -> Standing {
         and event.action is :wrote(line)
         and protocol.bid_interval(line) == window.interval
     }
+  }
+
+  // None of its blocks is above the cap, not even one of 0 MW.
+  claim if result is :bid(bid) and window.price_cap is some(cap) {
+    every block in bid.blocks { block.price <= cap }
   }
 
   // A crash trips it even if it has bid.
@@ -154,6 +160,12 @@ fn read_bid(window: Window, player: Player, line: Str, after_ms: Int) -> Meaning
   total = blocks.sum(block => block.mw)
   if total > player.capacity_mw {
     return :fault(garbled("it bid {total} MW, but its capacity is {player.capacity_mw} MW"))
+  }
+
+  if window.price_cap is some(cap)
+      and blocks.max_by(block => block.price) is some(dearest)
+      and dearest.price > cap {
+    return :fault(garbled("it bid {dearest.price}, but the price cap is {cap}"))
   }
 
   :bid(Bid { blocks, after_ms })

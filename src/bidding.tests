@@ -1,11 +1,11 @@
-const window = Window { interval: 2, length_ms: 500 }
+const window = Window { interval: 2, length_ms: 500, price_cap: none }
 const player = Player { number: 7, capacity_mw: 100, command: ["agent"] }
 
 fn did(action: Action, after_ms: Int = 10) -> Event { Event { unit: 7, after_ms, action } }
 fn wrote(line: Str, after_ms: Int = 10) -> Event { did(:wrote(line), after_ms) }
 
-fn verdict(events: [Event]) -> Text {
-  match standing(window, player, events) {
+fn verdict(events: [Event], price_cap: Price? = none) -> Text {
+  match standing(Window { ..window, price_cap }, player, events) {
     :bid(bid) => "{bid.blocks.sum(block => block.mw)} MW"
     :tripped(trip) => "{trip.reason}: {trip.detail}"
   }
@@ -16,6 +16,27 @@ test "a bid may be for anything up to the unit's capacity" {
   expect verdict([wrote(""), wrote("bid 2"), wrote(" ")]) == "0 MW"
   expect verdict([wrote("bid 2 60@20 41@30")])
     == "garbled: it bid 101 MW, but its capacity is 100 MW"
+}
+
+test "a bid with any block above the cap is garbled, and the detail names its highest price" {
+  (blocks, expected) = each(
+    ("50@99.50 10@-200", "60 MW"),
+    ("", "0 MW"),
+    ("10@5 10@100 10@120.5 10@110", "garbled: it bid 120.50, but the price cap is 99.50"),
+    ("50@5 0@99.51", "garbled: it bid 99.51, but the price cap is 99.50"),
+    ("101@100", "garbled: it bid 101 MW, but its capacity is 100 MW"),
+  )
+  expect verdict([wrote("bid 2 {blocks}")], price_cap: 99.5) == expected
+}
+
+test "a cap of zero is a cap" {
+  expect verdict([wrote("bid 2 5@0")], price_cap: 0) == "5 MW"
+  expect verdict([wrote("bid 2 5@0.01")], price_cap: 0)
+    == "garbled: it bid 0.01, but the price cap is 0.00"
+}
+
+test "a late bid above the cap is ignored like any other" {
+  expect verdict([wrote("bid 1 5@301"), wrote("bid 2 5@1")], price_cap: 300) == "5 MW"
 }
 
 test "an agent that hasn't finished a bid by the deadline is silent" {

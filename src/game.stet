@@ -1,11 +1,13 @@
 // The instructor's game file: who plays, what the demand is and how long agents have to bid.
 import json { Json }
-import ./dispatch { Megawatts, UnitNumber }
+import ./dispatch { Megawatts, Price, UnitNumber }
 
 // Intervals are numbered from 1.
 pub type Interval = Int where it >= 1
 
 pub type WindowMs = Int where it >= 1
+
+pub type Amount = Price where it >= 0, "can't be negative"
 
 // A program and its arguments.
 pub type CommandWords = List<Text> where it.size > 0, "has to name a program"
@@ -21,6 +23,7 @@ pub type Players = List<Player>
 pub data Game is Json {
   bid_window_ms: WindowMs,
   demand_mw: List<Megawatts>,  // one for each interval
+  price_cap: Amount? = none,
   units: Players,
 }
 

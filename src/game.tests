@@ -34,5 +34,13 @@ test "a mistake in a game file is pointed out" {
   expect problem_with("120", "-1").contains("demand_mw[0]")
   expect problem_with("500", "0").contains("bid_window_ms")
   expect problem_with("capacity_mw", "capacity").contains("capacity")
-  expect problem_with("500,", `500, "price_cap": 90,`).contains("isn't allowed here")
+  expect problem_with("500,", `500, "price_limit": 90,`).contains("isn't allowed here")
+}
+
+test "a price cap is in whole cents, and isn't negative" {
+  (written, cap) = each<(Str, Price)>(("300", 300), ("99.5", 99.5), ("0", 0), ("3.000e2", 300))
+  expect parse(valid.replace("500,", "500, \"price_cap\": {written},")).price_cap == cap
+
+  wrong = each("-0.01", "300.001", "1e30", "true")
+  expect problem_with("500,", "500, \"price_cap\": {wrong},").contains("price_cap")
 }

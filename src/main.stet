@@ -52,7 +52,7 @@ fn run_game(game_file: Path, recording_file: Path) -> u8 {
     return io.report(2, "coordinator: {e}")
   }
 
-  var processes = AgentProcesses.new(rules.units)
+  var processes = AgentProcesses.new(rules.units, rules.price_cap)
   with Agents = edit processes {
     coordinator.play(rules, recorder) catch e { return io.report(1, "coordinator: {e}") }
   }

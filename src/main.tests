@@ -226,6 +226,42 @@ test "a recording from an older version replays, and is logged by today's rules"
   })
 }
 
+test "a replay applies the recorded price cap" {
+  recorded = [
+    `{"game": {"bid_window_ms": 500, "demand_mw": [60], "price_cap": 99.5, "units": [`,
+    `{"number": 1, "capacity_mw": 50, "command": ["agent"]},`,
+    `{"number": 2, "capacity_mw": 50, "command": ["agent"]},`,
+    `{"number": 3, "capacity_mw": 50, "command": ["agent"]},`,
+    `{"number": 4, "capacity_mw": 50, "command": ["agent"]}]}}`,
+    "\n",
+    `{"interval": 1, "events": [`,
+    `{"unit": 1, "after_ms": 5, "action": {"wrote": "bid 1 50@99.50"}},`,
+    `{"unit": 2, "after_ms": 5, "action": {"wrote": "bid 1 10@5 10@100 10@120.5 10@110"}},`,
+    `{"unit": 3, "after_ms": 5, "action": {"wrote": "bid 1 50@5 0@99.51"}},`,
+    `{"unit": 4, "after_ms": 5, "action": {"wrote": "bid 1 51@100"}}], "instructions": [`,
+    `{"interval": 1, "unit": 1, "mw": 50, "clearing_price": 99.5},`,
+    `{"interval": 1, "unit": 2, "mw": 0, "clearing_price": 99.5, "trip": "garbled"},`,
+    `{"interval": 1, "unit": 3, "mw": 0, "clearing_price": 99.5, "trip": "garbled"},`,
+    `{"interval": 1, "unit": 4, "mw": 0, "clearing_price": 99.5, "trip": "garbled"}]}`,
+  ].join("")
+  with_game(() => {
+    result = replay_of(recorded)
+    expect result.exit_code == 0 and result.stderr == ""
+    expect result.stdout.trim_end() == """
+      info: bid interval=1 unit=1 offered_mw=50 after_ms=5
+      warn: trip interval=1 unit=2 reason=garbled detail="it bid 120.50, but the price cap is 99.50"
+      warn: trip interval=1 unit=3 reason=garbled detail="it bid 99.51, but the price cap is 99.50"
+      warn: trip interval=1 unit=4 reason=garbled detail="it bid 51 MW, but its capacity is 50 MW"
+      info: block interval=1 unit=1 price=99.50 offered_mw=50 used_mw=50
+      info: dispatch interval=1 unit=1 mw=50
+      info: dispatch interval=1 unit=2 mw=0
+      info: dispatch interval=1 unit=3 mw=0
+      info: dispatch interval=1 unit=4 mw=0
+      warn: cleared interval=1 demand_mw=60 shortfall_mw=10 price=99.50 spare_mw=0 largest_unit_mw=50 reserve=short
+      """
+  })
+}
+
 test "a replay works from the agents' outputs, and says if the instructions don't follow" {
   with_game(() => {
     (_, recorded) = play_game()

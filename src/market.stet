@@ -42,10 +42,14 @@ pub fn clear(game: Game, forecast: Forecast, events: [Event]) -> Outcome {
       and (standing is :bid(_) or instruction.mw == 0)
   }
 
-  // Each unit is judged by this interval's events and the game's own deadline.
+  // Each unit is judged by this interval's events and the game's own deadline and cap.
   claim every i, player in game.units {
     result.standings[i].1 == bidding.standing(
-      Window { interval: forecast.interval, length_ms: game.bid_window_ms },
+      Window {
+        interval: forecast.interval,
+        length_ms: game.bid_window_ms,
+        price_cap: game.price_cap,
+      },
       player,
       events,
     )
@@ -91,6 +95,17 @@ pub fn clear(game: Game, forecast: Forecast, events: [Event]) -> Outcome {
     }
   }
 
+  // No accepted block or clearing price is above the cap.
+  claim if game.price_cap is some(cap) {
+    every i in 0..game.units.size {
+      every block in result.blocks(i) { block.price <= cap }
+    }
+  }
+
+  claim if game.price_cap is some(cap) and result.dispatch.clearing_price is some(price) {
+    price <= cap
+  }
+
   // The reserve counts only what was offered.
   spec reserve = result.dispatch.reserve
   claim reserve.spare == offered - served
@@ -107,7 +122,12 @@ pub fn clear(game: Game, forecast: Forecast, events: [Event]) -> Outcome {
   claim result.dispatch.is_short_of_reserve()
     == not (offered >= forecast.demand and survives_any_loss)
 
-  window = Window { interval: forecast.interval, length_ms: game.bid_window_ms }
+  window = Window {
+    interval: forecast.interval,
+    length_ms: game.bid_window_ms,
+    price_cap: game.price_cap,
+  }
+
   var standings = List<(UnitNumber, Standing)>(), units = List<Unit>()
   for player in game.units {
     standing = bidding.standing(window, player, events)

@@ -14,8 +14,12 @@ pub data Instruction {
   trip: TripReason?,
 }
 
-// The first line that an agent gets, each time that it's started.
-pub fn greeting(player: Player) -> Text { "unit {player.number} {player.capacity_mw}\n" }
+// The first lines that an agent gets, each time that it's started.
+pub fn greeting(player: Player, price_cap: Price?) -> Text {
+  var lines = "unit {player.number} {player.capacity_mw}\n"
+  if price_cap is some(cap) { lines.add("cap {cap}\n") }
+  lines
+}
 
 pub fn Forecast.line(self) -> Text { "forecast {@interval} {@demand}\n" }
 

@@ -1,5 +1,8 @@
 test "the lines that an agent is sent" {
-  expect greeting(Player { number: 2, capacity_mw: 80, command: ["gas"] }) == "unit 2 80\n"
+  gas = Player { number: 2, capacity_mw: 80, command: ["gas"] }
+  expect greeting(gas, price_cap: none) == "unit 2 80\n"
+  expect greeting(gas, price_cap: 300) == "unit 2 80\ncap 300.00\n"
+  expect greeting(gas, price_cap: 0) == "unit 2 80\ncap 0.00\n"
   expect Forecast { interval: 3, demand: 450 }.line() == "forecast 3 450\n"
 
   online = Instruction { interval: 3, unit: 2, mw: 75, clearing_price: 35.5, trip: none }
