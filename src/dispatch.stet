@@ -1,6 +1,8 @@
 // Dispatches one interval's bids in merit order.
 part dispatch_proofs
 
+import json { Json }
+
 // The upper bound is far beyond any power system, and keeps totals from overflowing.
 pub type Megawatts = Int where 0 <= it <= 1_000_000_000
 
@@ -9,7 +11,7 @@ pub type Price = Decimal(2)
 
 pub type UnitNumber = Int where it >= 1
 
-pub data Block { mw: Megawatts, price: Price }
+pub data Block is Json { mw: Megawatts, price: Price }
 
 // A unit as it stands when bidding has closed. Its bid is none if it has tripped.
 pub data Unit { number: UnitNumber, bid: List<Block>? }

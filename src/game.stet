@@ -1,6 +1,7 @@
-// The instructor's game file: who plays, what the demand is and how long agents have to bid.
+// The instructor's game file: who plays, what the demand is, how long agents have to bid, and the
+// amounts that the score is worked out from.
 import json { Json }
-import ./dispatch { Megawatts, Price, UnitNumber }
+import ./dispatch { Block, Megawatts, Price, UnitNumber }
 
 // Intervals are numbered from 1.
 pub type Interval = Int where it >= 1
@@ -13,7 +14,14 @@ pub type Amount = Price where it >= 0, "can't be negative"
 pub type CommandWords = List<Text> where it.size > 0, "has to name a program"
 
 // A generating unit, and the agent program that plays it.
-pub data Player is Json { number: UnitNumber, capacity_mw: Megawatts, command: CommandWords }
+pub data Player is Json {
+  number: UnitNumber,
+  capacity_mw: Megawatts,
+  command: CommandWords,
+  cost: List<Block>? = none,  // in any order
+}
+  where if cost is some(blocks) { blocks.sum(block => block.mw) == capacity_mw },
+    "its cost blocks have to add up to exactly its capacity_mw"
 
 pub type Players = List<Player>
   where every i in 0..it.size {
@@ -24,7 +32,17 @@ pub data Game is Json {
   bid_window_ms: WindowMs,
   demand_mw: List<Megawatts>,  // one for each interval
   price_cap: Amount? = none,
+  trip_penalty: Amount? = none,  // none counts as 0, and is left out of the recording
   units: Players,
+}
+  where units.all(unit => unit.cost is none) or units.all(unit => unit.cost is not none),
+    "either every unit has to have a cost, or none",
+    units.all(unit => unit.costs_at_most(price_cap)),
+    "a unit's cost has a price above the price_cap"
+
+fn Player.costs_at_most(self, price_cap: Price?) -> Bool {
+  (some(blocks), some(cap)) = (@cost, price_cap) else return true
+  blocks.all(block => block.price <= cap)
 }
 
 // A misspelled field is an error, so that it can't silently change a game.

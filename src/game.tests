@@ -9,9 +9,23 @@ const valid = """
   }
   """
 
-// Returns what's wrong with the valid game once `from` is replaced by `to`.
-fn problem_with(from: Str, to: Str) -> Text {
-  _ = parse(valid.replace(from, to)) catch e { return "{e}" }
+const with_costs = """
+  \{
+    "bid_window_ms": 500,
+    "demand_mw": [120, 0],
+    "price_cap": 300,
+    "trip_penalty": 250.50,
+    "units": [
+      \{"number": 4, "capacity_mw": 100, "command": ["./coal"],
+        "cost": [\{"mw": 40, "price": 300}, \{"mw": 0, "price": 7}, \{"mw": 60, "price": -2.5}]},
+      \{"number": 2, "capacity_mw": 50, "command": ["./gas"], "cost": [\{"mw": 50, "price": 28}]}
+    ]
+  }
+  """
+
+// Returns what's wrong with a valid game once `from` is replaced by `to`.
+fn problem_with(from: Str, to: Str, file: Str = valid) -> Text {
+  _ = parse(file.replace(from, to)) catch e { return "{e}" }
   "nothing"
 }
 
@@ -43,4 +57,30 @@ test "a price cap is in whole cents, and isn't negative" {
 
   wrong = each("-0.01", "300.001", "1e30", "true")
   expect problem_with("500,", "500, \"price_cap\": {wrong},").contains("price_cap")
+}
+
+test "costs and a trip penalty are read" {
+  game = parse(with_costs)
+  expect game.trip_penalty == 250.5
+  expect game.units[0].cost is some(blocks)
+    and blocks.map(block => "{block.mw}@{block.price}") == ["40@300.00", "0@7.00", "60@-2.50"]
+}
+
+test "a mistake in the costs or the penalty is pointed out, by its field" {
+  gas_cost = `, "cost": [{"mw": 50, "price": 28}]`
+  (from, to, complaint) = each<(Str, Str, Str)>(
+    ("250.50", "-0.01", `"trip_penalty": can't be negative`),
+    ("250.50", "250.505", "trip_penalty"),
+    (`"mw": 50`, `"mw": 49`, `"units[1]": its cost blocks have to add up to exactly`),
+    (`"mw": 50`, `"mw": 51`, `"units[1]": its cost blocks have to add up to exactly`),
+    (gas_cost, `, "cost": []`, `"units[1]": its cost blocks have to add up to exactly`),
+    (gas_cost, "", "either every unit has to have a cost, or none"),
+    (`"mw": 0`, `"mw": -1`, "units[0].cost[1].mw"),
+    (`"mw": 0`, `"mw": 0.5`, "units[0].cost[1].mw"),
+    ("28", "28.001", "units[1].cost[0].price"),
+    (`"price": 28`, `"prize": 28`, "prize isn't allowed here"),
+    ("28", "300.01", "a unit's cost has a price above the price_cap"),
+    (`"price": 7`, `"price": 300.01`, "a unit's cost has a price above the price_cap"),
+  )
+  expect problem_with(from, to, with_costs).contains(complaint)
 }

@@ -84,6 +84,44 @@ test "a game file that can't be used starts no agent" {
   })
 }
 
+test "a game whose costs don't add up is refused" {
+  with_game(() => {
+    write_file(
+      "short.json",
+      `{"bid_window_ms": 500, "demand_mw": [40], "units": [{"number": 1, "capacity_mw": 50,`
+        + `"command": ["true"], "cost": [{"mw": 20, "price": 10}, {"mw": 29, "price": 20}]}]}`,
+    )
+    result = run_command("run short.json --record r.jsonl")
+    expect result.exit_code == 2 and result.stdout == "" and result.stderr.contains("cost")
+    expect read_file("r.jsonl") is none
+  })
+}
+
+const priced_game_json = `{"bid_window_ms":1000,"demand_mw":[40,40],"price_cap":300.00,`
+  + `"trip_penalty":100.00,"units":[{"number":1,"capacity_mw":50,"command":["coal"],`
+  + `"cost":[{"mw":20,"price":42.50},{"mw":30,"price":28.00}]},`
+  + `{"number":2,"capacity_mw":60,"command":["gas"],"cost":[{"mw":60,"price":35.00}]}]}`
+
+test "each time that an agent starts, it's told the cap and only its own costs" {
+  with_game(() => {
+    write_file("game.json", priced_game_json)
+    Exec.register("gas", Script { steps: [:read_until("forecast"), :sleep(10ms)] })
+    _ = play_game()
+    expect Exec.stdin_of(0).starts_with("unit 1 50\ncap 300.00\ncost 20@42.50 30@28.00\nforecast 1")
+    expect Exec.stdin_of(1) == "unit 2 60\ncap 300.00\ncost 60@35.00\nforecast 1 40\n"
+    expect Exec.stdin_of(2) == "unit 2 60\ncap 300.00\ncost 60@35.00\nforecast 2 40\n"
+  })
+}
+
+test "the recording's first line has the game file's fields, and no others" {
+  with_game(() => {
+    file = each(priced_game_json, game_json.replace(" ", ""))
+    write_file("game.json", file)
+    (_, recorded) = play_game()
+    expect recorded.lines()[0] == "\{\"game\":{file}}"
+  })
+}
+
 test "the recording has what each agent wrote and was told" {
   with_game(() => {
     expect run_command("run game.json --record r.jsonl").exit_code == 0

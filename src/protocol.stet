@@ -18,6 +18,10 @@ pub data Instruction {
 pub fn greeting(player: Player, price_cap: Price?) -> Text {
   var lines = "unit {player.number} {player.capacity_mw}\n"
   if price_cap is some(cap) { lines.add("cap {cap}\n") }
+  if player.cost is some(blocks) {
+    lines.add("cost{blocks.map(block => " {block.mw}@{block.price}").join("")}\n")
+  }
+
   lines
 }
 

@@ -12,6 +12,16 @@ test "the lines that an agent is sent" {
   expect tripped.line() == "dispatch 3 0 none garbled\n"
 }
 
+test "an agent is told its costs after the cap, in the game file's order" {
+  cost: List<Block> = [Block { mw: 60, price: 42.5 }, Block { mw: 90, price: -28 }]
+  gas = Player { number: 2, capacity_mw: 150, command: ["gas"], cost }
+  expect greeting(gas, price_cap: 300) == "unit 2 150\ncap 300.00\ncost 60@42.50 90@-28.00\n"
+  expect greeting(gas, price_cap: none) == "unit 2 150\ncost 60@42.50 90@-28.00\n"
+
+  idle = Player { number: 2, capacity_mw: 0, command: ["gas"], cost: List<Block>() }
+  expect greeting(idle, price_cap: none) == "unit 2 0\ncost\n"
+}
+
 test "a bid names its interval and then its blocks" {
   line = " bid 3\t50@20  30@-0.5\r"
   expect bid_interval(line) == 3
