@@ -1,12 +1,14 @@
 import cli
 import io
 import json
+import system
 import ./agents { AgentProcesses, Agents }
 import ./coordinator
 import ./game
 import ./recording { Recorder }
 import ./replay
 import ./report { PrintedReport, Report }
+import ./score { Scorer }
 
 // Runs a market game in which agent programs bid for generating units.
 data Options { command: Subcommand }
@@ -14,6 +16,7 @@ data Options { command: Subcommand }
 type Subcommand =
   | run(game: cli.File, RunOptions)  // play a game, and print its log
   | replay(recording: cli.File)      // rerun a recorded game, and print its log
+  | score(recording: cli.File)       // rerun a recorded game, and print the teams' scores
 
 data RunOptions {
   record: cli.File,  // a new file in which to record the agents' outputs
@@ -36,6 +39,7 @@ fn main() -> u8 {
     match options.command {
       :run(game_file, run_options) => run_game(game_file.path(), run_options.record.path())
       :replay(recording_file) => run_replay(recording_file.path())
+      :score(recording_file) => run_score(recording_file.path())
     }
   }
 }
@@ -91,4 +95,15 @@ fn run_replay(recording_file: Path) -> u8 {
   }
 
   if findings.mismatches.is_empty() { 0 } else { 1 }
+}
+
+fn run_score(recording_file: Path) -> u8 {
+  var scorer = Scorer.new()
+  with Report = edit scorer {
+    code = run_replay(recording_file)
+    if code != 0 { return code }
+  }
+
+  for line in scorer.finish().ranking() { Console.line(system.unquoted_line(line)) }
+  0
 }

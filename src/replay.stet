@@ -5,7 +5,7 @@ import ./game { Game, Interval }
 import ./market
 import ./protocol { Forecast }
 import ./recording { Header, Round }
-import ./report
+import ./report { Report }
 
 pub data Findings {
   recorded_intervals: Int,
@@ -43,6 +43,7 @@ pub fn replay(path: Path) -> Findings {
   var input = io.reader(path)
   first_line = input.read_until('\n') else fail Damaged { line: 1, why: "it's missing" }
   game = decode<Header>(first_line, 1).game
+  Report.replaying(game)
 
   var findings = Findings {
     recorded_intervals: 0,

@@ -1,0 +1,141 @@
+// These tests score recordings through the real main, on a simulated machine.
+import server/scenarios { CommandResult, run_command, write_file }
+import ./main
+
+with scenarios
+
+// Runs a command on a machine where r.jsonl has these lines.
+fn run_on(lines: [Text], command: Str) -> CommandResult {
+  var result = CommandResult {}
+  scenarios.run(main.main, autostart: false, () => {
+    write_file("r.jsonl", lines.map(line => "{line}\n").join(""))
+    result = run_command(command)
+  })
+
+  result
+}
+
+// A recording's line for one interval. Each unit has its number, the blocks that it bid if it wrote
+// anything, its dispatch and its status.
+fn round(interval: Int, price: Str, units: [(Int, Str?, Int, Str)]) -> Text {
+  events = units.filter_map(((unit, blocks, _, _)) => {
+    action = "\{\"wrote\": \"bid {interval} {try blocks}\"}"
+    "\{\"unit\": {unit}, \"after_ms\": 5, \"action\": {action}}"
+  })
+
+  instructions = units.map(((unit, _, mw, status)) => {
+    trip = if status == "online" { "" } else { ", \"trip\": \"{status}\"" }
+    "\{\"interval\": {interval}, \"unit\": {unit}, \"mw\": {mw}, \"clearing_price\": {price}{trip}}"
+  })
+
+  "\{\"interval\": {interval}, \"events\": [{events.join(",")}], "
+    + "\"instructions\": [{instructions.join(",")}]}"
+}
+
+// Unit 1 withholds in interval 2, and unit 2 bids above the cap in interval 3.
+fn three_teams() -> List<Text> {
+  [
+    `{"game": {"bid_window_ms": 500, "demand_mw": [120, 200, 130], "price_cap": 300,`
+      + `"trip_penalty": 250.5, "units": [`
+      + `{"number": 3, "capacity_mw": 50, "command": ["a"], "cost": [{"mw": 50, "price": 60}]},`
+      + `{"number": 1, "capacity_mw": 100, "command": ["a"],`
+      + `"cost": [{"mw": 40, "price": 30}, {"mw": 60, "price": 20}]},`
+      + `{"number": 2, "capacity_mw": 80, "command": ["a"],`
+      + `"cost": [{"mw": 80, "price": 25.25}]}]}}`,
+    round(1, "25.25", [
+      (3, "50@60", 0, "online"),
+      (1, "60@20 40@30", 60, "online"),
+      (2, "80@25.25", 60, "online"),
+    ]),
+    round(2, "300.0", [
+      (3, "50@300", 50, "online"),
+      (1, "70@20", 70, "online"),
+      (2, "80@25.25", 80, "online"),
+    ]),
+    round(3, "45.0", [
+      (3, "50@45", 30, "online"),
+      (1, "100@10", 100, "online"),
+      (2, "80@300.01", 0, "garbled"),
+    ]),
+  ]
+}
+
+test "the teams are ranked by their gain" {
+  expect run_on(three_teams(), "score r.jsonl") == CommandResult {
+    stdout: """
+      rank,unit,trips,mwh,revenue,cost,penalty,profit,benchmark,gain
+      1,2,1,140,25515.00,3535.00,250.50,21729.50,2780.00,18949.50
+      2,1,0,230,27015.00,5100.00,0.00,21915.00,4230.00,17685.00
+      3,3,0,80,16350.00,4800.00,0.00,11550.00,0.00,11550.00
+      total,,1,450,68880.00,13435.00,250.50,55194.50,7010.00,48184.50
+
+      """,
+  }
+}
+
+test "an older recording is scored, exactly, as far as it goes" {
+  capacities = [(4, 10), (2, 1_000_000_000), (3, 10), (1, 10), (5, 20)]
+  units = capacities.map(((number, mw)) => {
+    "\{\"number\": {number}, \"capacity_mw\": {mw}, \"command\": [\"agent\"]}"
+  })
+
+  recorded = [
+    `{"game": {"bid_window_ms": 500, "demand_mw": [1000000000, 30, 10], `
+      + "\"units\": [{units.join(",")}]}}",
+    round(1, "1000000000000.01", [
+      (4, none, 0, "silent"),
+      (2, "1000000000@1000000000000.01", 1_000_000_000, "online"),
+      (3, "", 0, "online"),
+      (1, "", 0, "online"),
+      (5, "", 0, "online"),
+    ]),
+    round(2, "-0.05", [
+      (4, "", 0, "online"),
+      (2, "", 0, "online"),
+      (3, "", 0, "online"),
+      (1, "10@-0.05", 10, "online"),
+      (5, "20@-7", 20, "online"),
+    ]),
+  ]
+
+  expect run_on(recorded, "score r.jsonl") == CommandResult {
+    stdout: """
+      rank,unit,trips,mwh,revenue,cost,penalty,profit,benchmark,gain
+      1,2,0,1000000000,1000000000000010000000.00,0.00,0.00,1000000000000010000000.00,0.00,1000000000000010000000.00
+      2,3,0,0,0.00,0.00,0.00,0.00,0.00,0.00
+      2,4,1,0,0.00,0.00,0.00,0.00,0.00,0.00
+      4,1,0,10,-0.50,0.00,0.00,-0.50,0.00,-0.50
+      5,5,0,20,-1.00,0.00,0.00,-1.00,0.00,-1.00
+      total,,1,1000000030,1000000000000009999998.50,0.00,0.00,1000000000000009999998.50,0.00,1000000000000009999998.50
+
+      """,
+    stderr: "coordinator: only 2 of 3 intervals were recorded\n",
+  }
+}
+
+test "the benchmark covers only the intervals that were recorded" {
+  (intervals, total) = each(
+    (0, "total,,0,0,0.00,0.00,0.00,0.00,0.00,0.00"),
+    (1, "total,,0,120,3030.00,2715.00,0.00,315.00,315.00,0.00"),
+  )
+  result = run_on(three_teams()[..=intervals], "score r.jsonl")
+  expect result.exit_code == 0 and result.stdout.lines().last() == total
+  expect result.stdout.lines()[1..4].map(line => line[..3]) == ["1,1", "1,2", "1,3"]
+  expect result.stderr == "coordinator: only {intervals} of 3 intervals were recorded\n"
+}
+
+test "a recording that can't be trusted gets no table, only the replay's messages and exit code" {
+  lines = three_teams()
+  altered = lines[2].replace(`"clearing_price": 300.0`, `"clearing_price": 299.0`)
+  (recorded, file, code, complaint) = each<(List<Text>, Str, Int, Str)>(
+    (lines, "missing.jsonl", 2, "no such file"),
+    ([], "r.jsonl", 1, "line 1 is damaged"),
+    ([lines[0].replace(`"mw": 50`, `"mw": 49`)], "r.jsonl", 1, "line 1 is damaged"),
+    ([lines[0], lines[1], lines[2], lines[3][..40]], "r.jsonl", 1, "line 4 is damaged"),
+    ([lines[0], lines[1], altered, lines[3]], "r.jsonl", 1, "interval 2: the recorded"),
+    ([lines[0], lines[1], altered], "r.jsonl", 1, "interval 2: the recorded"),
+  )
+  result = run_on(recorded, "score {file}")
+  expect result.exit_code == code and result.stderr.contains(complaint)
+  expect result == CommandResult { ..run_on(recorded, "replay {file}"), stdout: "" }
+}
