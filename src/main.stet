@@ -4,6 +4,7 @@ import json
 import system
 import ./agents { AgentProcesses, Agents }
 import ./coordinator
+import ./dispatch { UnitNumber }
 import ./game
 import ./recording { Recorder }
 import ./replay
@@ -14,16 +15,21 @@ import ./score { Scorer }
 data Options { command: Subcommand }
 
 type Subcommand =
-  | run(game: cli.File, RunOptions)  // play a game, and print its log
-  | replay(recording: cli.File)      // rerun a recorded game, and print its log
-  | score(recording: cli.File)       // rerun a recorded game, and print the teams' scores
+  | run(game: cli.File, RunOptions)           // play a game, and print its log
+  | replay(recording: cli.File)               // rerun a recorded game, and print its log
+  | score(recording: cli.File, ScoreOptions)  // rerun a recorded game, and print the teams' scores
 
 data RunOptions {
   record: cli.File,  // a new file in which to record the agents' outputs
 }
 
+data ScoreOptions {
+  unit: UnitNumber?,  // print this team's statement instead, with a row for each interval
+}
+
 Options is cli.Cli { command as "COMMAND" }
 RunOptions is cli.Cli { record as "--record FILE" }
+ScoreOptions is cli.Cli { unit as "--unit NUMBER" }
 
 // Waiting for the log's reader never uses up an agent's time. A wait first writes out whatever is
 // buffered, so nothing may be when the clock is read. All printing is by `Console.line`.
@@ -39,7 +45,7 @@ fn main() -> u8 {
     match options.command {
       :run(game_file, run_options) => run_game(game_file.path(), run_options.record.path())
       :replay(recording_file) => run_replay(recording_file.path())
-      :score(recording_file) => run_score(recording_file.path())
+      :score(recording_file, score_options) => run_score(recording_file.path(), score_options.unit)
     }
   }
 }
@@ -97,13 +103,17 @@ fn run_replay(recording_file: Path) -> u8 {
   if findings.mismatches.is_empty() { 0 } else { 1 }
 }
 
-fn run_score(recording_file: Path) -> u8 {
-  var scorer = Scorer.new()
+fn run_score(recording_file: Path, unit: UnitNumber?) -> u8 {
+  var scorer = Scorer.new(statement_for: unit)
   with Report = edit scorer {
     code = run_replay(recording_file)
     if code != 0 { return code }
   }
 
-  for line in scorer.finish().ranking() { Console.line(system.unquoted_line(line)) }
+  lines = scorer.finish().lines() catch e {
+    return io.report(2, "coordinator: unit {e.number} isn't in the game")
+  }
+
+  for line in lines { Console.line(system.unquoted_line(line)) }
   0
 }

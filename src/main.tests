@@ -113,6 +113,26 @@ test "each time that an agent starts, it's told the cap and only its own costs" 
   })
 }
 
+test "a game in which every unit trips is scored" {
+  with_game(() => {
+    write_file("game.json", priced_game_json.replace("[40,40]", "[40]"))
+    Exec.register("gas", Script { steps: [] })
+    _ = play_game()
+    expect run_command("score r.jsonl").stdout.lines() == [
+      "rank,unit,trips,mwh,revenue,cost,penalty,profit,benchmark,gain",
+      "1,2,1,0,0.00,0.00,100.00,-100.00,0.00,-100.00",
+      "2,1,1,0,0.00,0.00,100.00,-100.00,210.00,-310.00",
+      "total,,2,0,0.00,0.00,200.00,-200.00,210.00,-410.00",
+    ]
+
+    expect run_command("score r.jsonl --unit 1").stdout.lines()[1]
+      == "1,silent,none,0,0.00,0.00,100.00,-100.00,210.00,-310.00"
+    expect run_command("score r.jsonl --unit 2").stdout.lines()[1]
+      == "1,crashed,none,0,0.00,0.00,100.00,-100.00,0.00,-100.00"
+    expect Exec.calls.size == 2
+  })
+}
+
 test "the recording's first line has the game file's fields, and no others" {
   with_game(() => {
     file = each(priced_game_json, game_json.replace(" ", ""))

@@ -28,9 +28,10 @@ pub fn greeting(player: Player, price_cap: Price?) -> Text {
 pub fn Forecast.line(self) -> Text { "forecast {@interval} {@demand}\n" }
 
 pub fn Instruction.line(self) -> Text {
-  status = @trip?.name else "online"
-  "dispatch {@interval} {@mw} {price_text(@clearing_price)} {status}\n"
+  "dispatch {@interval} {@mw} {price_text(@clearing_price)} {@status()}\n"
 }
+
+pub fn Instruction.status(self) -> Str { @trip?.name else "online" }
 
 pub fn price_text(price: Price?) -> Text { price?.text() else "none" }
 

@@ -3,17 +3,19 @@ import ./bidding { Bid, Trip }
 import ./dispatch { UnitNumber }
 import ./game { Game, Interval }
 import ./market { Outcome }
+import ./protocol { Instruction, price_text }
 import ./report { Report }
 import ./settlement { Account, Cents }
 
 // Takes the place of the log in a replay, and keeps the score instead.
-pub type Scorer { sheet: Scoresheet? }
+pub type Scorer { statement_for: UnitNumber?, sheet: Scoresheet? }
 
-pub fn Scorer.new() -> Scorer { Scorer { sheet: none } }
+pub fn Scorer.new(statement_for: UnitNumber?) -> Scorer { Scorer { statement_for, sheet: none } }
 
 pub Scorer is Report {
   fn replaying(edit self, game: Game) {
-    @sheet = Scoresheet { game, totals: List.filled(game.units.size, Account {}) }
+    totals = List.filled(game.units.size, Account {})
+    @sheet = Scoresheet { game, totals, statement_for: @statement_for, entries: [] }
   }
 
   fn bid(self, _interval: Interval, _unit: UnitNumber, _bid: Bid) {}
@@ -27,17 +29,39 @@ pub Scorer is Report {
 
 pub fn Scorer.finish(take self) -> Scoresheet { @sheet else panic("a game has been replayed") }
 
-// `totals` has an item for each unit, in the game file's order.
-pub type Scoresheet { game: Game, totals: List<Account> } where totals.size == game.units.size
+pub type Scoresheet {
+  game: Game,
+  totals: List<Account>,  // one for each unit, in the game file's order
+  statement_for: UnitNumber?,
+  entries: List<(Instruction, Account)>,  // that unit's, for each interval
+} where totals.size == game.units.size
 
 fn Scoresheet.add(edit self, outcome: Outcome) {
-  for i, account in settlement.settle(@game, outcome) { @totals[i].add(account) }
+  for i, account in settlement.settle(@game, outcome) {
+    @totals[i].add(account)
+    instruction = outcome.instructions[i]
+    if instruction.unit == @statement_for { @entries.push((instruction, account)) }
+  }
 }
 
 const account_columns = "mwh,revenue,cost,penalty,profit,benchmark,gain"
 
-// Returns the lines of the table that ranks the teams.
-pub fn Scoresheet.ranking(self) -> List<Text> {
+pub data NoSuchUnit { number: UnitNumber }
+
+// Returns the lines of one team's statement if that was asked for, and otherwise of the ranking.
+pub fn Scoresheet.lines(self) -> List<Text> {
+  number = @statement_for else return @ranking()
+  at = @game.units.find_where(player => player.number == number) else fail NoSuchUnit { number }
+  var lines: List<Text> = ["interval,status,price,{account_columns}"]
+  for (instruction, account) in @entries {
+    price = price_text(instruction.clearing_price)
+    lines.push("{instruction.interval},{instruction.status()},{price},{cells(account)}")
+  }
+
+  lines + ["total,,,{cells(@totals[at])}"]
+}
+
+fn Scoresheet.ranking(self) -> List<Text> {
   teams = List.filled_by(@totals.size, i => Team { unit: @game.units[i].number, total: @totals[i] })
   var lines: List<Text> = ["rank,unit,trips,{account_columns}"], sum = Account {}
   for (rank, team) in ranked(teams) {

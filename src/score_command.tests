@@ -73,6 +73,29 @@ test "the teams are ranked by their gain" {
   }
 }
 
+test "a team's statement has a row for each interval" {
+  expect run_on(three_teams(), "score r.jsonl --unit 2") == CommandResult {
+    stdout: """
+      interval,status,price,mwh,revenue,cost,penalty,profit,benchmark,gain
+      1,online,25.25,60,1515.00,1515.00,0.00,0.00,0.00,0.00
+      2,online,300.00,80,24000.00,2020.00,0.00,21980.00,2780.00,19200.00
+      3,garbled,45.00,0,0.00,0.00,250.50,-250.50,0.00,-250.50
+      total,,,140,25515.00,3535.00,250.50,21729.50,2780.00,18949.50
+
+      """,
+  }
+}
+
+test "a unit that isn't in the game has no statement" {
+  recorded = three_teams()
+  expect run_on(recorded, "score r.jsonl --unit 4")
+    == CommandResult { exit_code: 2, stderr: "coordinator: unit 4 isn't in the game\n" }
+  expect run_on(recorded[..1], "score r.jsonl --unit 4").exit_code == 2
+
+  result = run_on(recorded, "score r.jsonl --unit {each("0", "-1", "two")}")
+  expect result.exit_code == 2 and result.stdout == ""
+}
+
 test "an older recording is scored, exactly, as far as it goes" {
   capacities = [(4, 10), (2, 1_000_000_000), (3, 10), (1, 10), (5, 20)]
   units = capacities.map(((number, mw)) => {
@@ -135,7 +158,7 @@ test "a recording that can't be trusted gets no table, only the replay's message
     ([lines[0], lines[1], altered, lines[3]], "r.jsonl", 1, "interval 2: the recorded"),
     ([lines[0], lines[1], altered], "r.jsonl", 1, "interval 2: the recorded"),
   )
-  result = run_on(recorded, "score {file}")
+  result = run_on(recorded, "score {file}{each("", " --unit 2", " --unit 4")}")
   expect result.exit_code == code and result.stderr.contains(complaint)
   expect result == CommandResult { ..run_on(recorded, "replay {file}"), stdout: "" }
 }
