@@ -1,5 +1,6 @@
 // Plays generated games through the real main, and compares what the agents hear and what the
 // instructor reads with a plain model of the spec. The model shares no code with the program.
+import arrays
 import exec { Script, ScriptStep }
 import server/scenarios { CommandResult, run_command }
 import ./main
@@ -40,12 +41,47 @@ fn Turn.conduct(self) -> Conduct {
 // Each unit's number and capacity. Neither follows from its place in the list.
 const units: [(Int, Int); 3] = [(7, 9), (2, 8), (5, 12)]
 
-fn game_file(demands: [Demand]) -> Text {
-  players = units.map(((number, capacity)) => {
-    "\{\"number\": {number}, \"capacity_mw\": {capacity}, \"command\": [\"agent{number}\"]}"
+type Cap = Int where 0 <= it <= 2
+
+// The game file's optional fields. Each unit's cost has three blocks, of which the last has the
+// rest of its capacity.
+data Terms { cap: Cap? = none, penalty: u8? = none, costs: [[(Quantity, Dollars); 3]; 3]? = none }
+
+fn Terms.cost_blocks(self, index: Int) -> List<(Int, Int)> {
+  capacity = units[index].1
+  costs = @costs else return [(capacity, 0)]
+  [(first, a), (second, b), (_, c)] = costs[index]
+  blocks: [(Int, Int); 3] = [(first, a), (second, b), (capacity - first - second, c)]
+  blocks.map(((mw, price)) => (mw, min(price, @cap else price)))
+}
+
+// A bid above the cap is garbled, even if the agent goes on to crash.
+fn Turn.status(self, terms: Terms) -> Str {
+  has_bid = @conduct().status == "online" or @conduct() is :bids_and_crashes
+  is_above_cap = terms.cap is some(cap) and @blocks.any(((_, price)) => price > cap)
+  if has_bid and is_above_cap { "garbled" } else { @conduct().status }
+}
+
+fn game_file(demands: [Demand], terms: Terms) -> Text {
+  players = List.filled_by(units.size, index => {
+    (number, capacity) = units[index]
+    blocks = terms.cost_blocks(index).map(((mw, price)) => "\{\"mw\": {mw}, \"price\": {price}}")
+    cost = if terms.costs is none { "" } else { ", \"cost\": [{blocks.join(",")}]" }
+    "\{\"number\": {number}, \"capacity_mw\": {capacity}, \"command\": [\"agent{number}\"]{cost}}"
   })
 
-  "\{\"bid_window_ms\": 500, \"demand_mw\": {demands}, \"units\": [{players.join(",")}]}"
+  var file = "\{\"bid_window_ms\": 500, \"demand_mw\": {demands}, \"units\": [{players.join(",")}]"
+  if terms.cap is some(cap) { file.add(", \"price_cap\": {cap}") }
+  if terms.penalty is some(penalty) { file.add(", \"trip_penalty\": {penalty}") }
+  file + "}"
+}
+
+fn Terms.greeting(self, index: Int) -> List<Text> {
+  var lines: List<Text> = ["unit {units[index].0} {units[index].1}"]
+  if @cap is some(cap) { lines.push("cap {cap}.00") }
+  blocks = @cost_blocks(index).map(((mw, price)) => "{mw}@{price}.00")
+  if @costs is not none { lines.push("cost {blocks.join(" ")}") }
+  lines
 }
 
 fn Turn.steps(self, interval: Int) -> List<ScriptStep> {
@@ -84,13 +120,13 @@ fn script_agent(number: Int, turns: [Turn]) {
   Exec.register_once("agent{number}", Script { steps: steps + [:read_to_end] })
 }
 
-data Cleared { outputs: List<Int>, price: Text, summary: Text }
+data Cleared { outputs: List<Int>, dollars: Int, price: Text, summary: Text }
 
 // Buys one megawatt at a time.
-fn model(interval: Int, demand: Demand, turns: [Turn]) -> Cleared {
+fn model(interval: Int, demand: Demand, turns: [Turn], terms: Terms) -> Cleared {
   var for_sale = List<(Int, Int, Int)>(), offers = List<Int>()
   for index, (number, _) in units {
-    if turns[index].conduct().status != "online" { continue }
+    if turns[index].status(terms) != "online" { continue }
     offers.push(turns[index].blocks.sum(block => block.0))
     for (mw, price) in turns[index].blocks { for_sale.grow_by(mw, (price, number, index)) }
   }
@@ -103,11 +139,72 @@ fn model(interval: Int, demand: Demand, turns: [Turn]) -> Cleared {
   (level, reserve) = if is_secure { ("info", "ok") } else { ("warn", "short") }
   Cleared {
     outputs: List.filled_by(units.size, index => bought.count(megawatt => megawatt.2 == index)),
+    dollars: bought.last()?.0 else 0,
     price,
     summary: "{level}: cleared interval={interval} demand_mw={demand} "
       + "shortfall_mw={demand - bought.size} price={price} spare_mw={spare} "
       + "largest_unit_mw={largest} reserve={reserve}",
   }
+}
+
+// What each of a unit's megawatts costs, cheapest first.
+fn Terms.megawatt_costs(self, index: Int) -> List<Int> {
+  @cost_blocks(index).flat_map(((mw, price)) => List.filled(mw, price)).sorted()
+}
+
+// Sells one megawatt at a time, at cost, and adds up the margins on this unit's.
+fn benchmark(index: Int, demand: Demand, terms: Terms) -> Int {
+  var for_sale = List<(Int, Int)>()
+  for i, (number, _) in units {
+    for cost in terms.megawatt_costs(i) { for_sale.push((cost, number)) }
+  }
+
+  for_sale.sort()
+  bought = for_sale.first_items(demand)
+  (price, _) = bought.last() else return 0
+  bought.sum(((cost, number)) => if number == units[index].0 { price - cost } else { 0 })
+}
+
+// The columns from mwh to gain, with money in whole dollars.
+type Columns = [Int; 7]
+
+fn sum_of(rows: [Columns]) -> Columns {
+  arrays.map([0, 1, 2, 3, 4, 5, 6], column => rows.sum(row => row[column]))
+}
+
+fn cells(row: Columns) -> Text {
+  "{row[0]}," + row[1..].map(dollars => "{dollars}.00").join(",")
+}
+
+fn check_score(demands: [Demand], turns: [[Turn; 3]], terms: Terms, results: [Cleared]) {
+  headings = "mwh,revenue,cost,penalty,profit,benchmark,gain"
+  var teams = List<(Int, Int, Columns)>()
+  for index, (number, _) in units {
+    var statement = "interval,status,price,{headings}\n", rows = List<Columns>(), trips = 0
+    for i, cleared in results {
+      (mw, status) = (cleared.outputs[index], turns[i][index].status(terms))
+      (revenue, cost) = (mw * cleared.dollars, terms.megawatt_costs(index)[..mw].sum())
+      penalty = if status == "online" { 0 } else { Int(terms.penalty else 0) }
+      (profit, ideal) = (revenue - cost - penalty, benchmark(index, demands[i], terms))
+      rows.push([mw, revenue, cost, penalty, profit, ideal, profit - ideal])
+      statement.add("{i + 1},{status},{cleared.price},{cells(rows[i])}\n")
+      if status != "online" { trips += 1 }
+    }
+
+    statement.add("total,,,{cells(sum_of(rows))}\n")
+    expect run_command("score r.jsonl --unit {number}") == CommandResult { stdout: statement }
+    teams.push((number, trips, sum_of(rows)))
+  }
+
+  teams.sort_by(((number, _, total)) => (-total[6], number))
+  var ranking = "rank,unit,trips,{headings}\n", rank = 1
+  for at, (number, trips, total) in teams {
+    if at > 0 and total[6] != teams[at - 1].2[6] { rank = at + 1 }
+    ranking.add("{rank},{number},{trips},{cells(total)}\n")
+  }
+
+  ranking.add("total,,{teams.sum(team => team.1)},{cells(sum_of(teams.map(team => team.2)))}\n")
+  expect run_command("score r.jsonl") == CommandResult { stdout: ranking }
 }
 
 // Returns all that was sent to the unit's agent, over all of its starts.
@@ -120,9 +217,9 @@ fn heard_by(number: Int) -> List<Text> {
   heard.lines().map(line => copy line)
 }
 
-fn check_game(demands: [Demand], turns: [[Turn; 3]]) {
-  results = List.filled_by(demands.size, i => model(i + 1, demands[i], turns[i]))
-  files: [(Str, [u8])] = [("game.json", game_file(demands))]
+fn check_game(demands: [Demand], turns: [[Turn; 3]], terms: Terms = Terms {}) {
+  results = List.filled_by(demands.size, i => model(i + 1, demands[i], turns[i], terms))
+  files: [(Str, [u8])] = [("game.json", game_file(demands, terms))]
   scenarios.run(main.main, autostart: false, files: files, () => {
     for index, (number, _) in units { script_agent(number, turns.map(row => row[index])) }
 
@@ -131,25 +228,25 @@ fn check_game(demands: [Demand], turns: [[Turn; 3]]) {
     expect live.stdout.lines().filter(line => line.contains(" cleared "))
       == results.map(cleared => cleared.summary[..])
 
-    for index, (number, capacity) in units {
+    for index, (number, _) in units {
       var expected = List<Text>()
       for i, cleared in results {
         if i == 0 or not turns[i - 1][index].conduct().survives {
-          expected.push("unit {number} {capacity}")
+          expected.append(terms.greeting(index))
         }
 
         expected.push("forecast {i + 1} {demands[i]}")
-        (conduct, mw) = (turns[i][index].conduct(), cleared.outputs[index])
-        if conduct.survives {
-          expected.push("dispatch {i + 1} {mw} {cleared.price} {conduct.status}")
+        (status, mw) = (turns[i][index].status(terms), cleared.outputs[index])
+        if turns[i][index].conduct().survives {
+          expected.push("dispatch {i + 1} {mw} {cleared.price} {status}")
         }
 
         expect live.stdout.contains(" dispatch interval={i + 1} unit={number} mw={mw}\n")
         expect live.stdout.contains(
-          if conduct.status == "online" {
+          if status == "online" {
             " bid interval={i + 1} unit={number} "
           } else {
-            " trip interval={i + 1} unit={number} reason={conduct.status} "
+            " trip interval={i + 1} unit={number} reason={status} "
           }
         )
       }
@@ -158,11 +255,20 @@ fn check_game(demands: [Demand], turns: [[Turn; 3]]) {
     }
 
     expect run_command("replay r.jsonl") == CommandResult { stdout: live.stdout }
+    check_score(demands, turns, terms, results)
   })
 }
 
 test "a game and its replay match a plain model" (demands: [Demand; 3], turns: [[Turn; 3]; 3]) {
   check_game(demands, turns)
+}
+
+test "a game with a cap, a penalty or costs, and its score, match a plain model" (
+  demands: [Demand; 3],
+  turns: [[Turn; 3]; 3],
+  terms: Terms,
+) {
+  check_game(demands, turns, terms)
 }
 
 test "an agent's conduct affects neither its next interval nor its rivals' standing" {
