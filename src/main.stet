@@ -104,6 +104,12 @@ fn run_replay(recording_file: Path) -> u8 {
 }
 
 fn run_score(recording_file: Path, unit: UnitNumber?) -> u8 {
+  claim never uses programs
+
+  // Only a recording that was replayed without a fault is scored.
+  claim before score.Scoresheet.lines(_) { run_replay(recording_file) returned 0 }
+  claim every run_replay returned code { code == 0 or result == code }
+
   var scorer = Scorer.new(statement_for: unit)
   with Report = edit scorer {
     code = run_replay(recording_file)

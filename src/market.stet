@@ -18,11 +18,11 @@ pub data Outcome {
 }
 
 // The blocks that were accepted from the game's unit at this position.
-spec fn Outcome.blocks(self, i: Int) -> [Block] {
+pub spec fn Outcome.blocks(self, i: Int) -> [Block] {
   if @standings.get(i) is some((_, :bid(bid))) { bid.blocks } else { [] }
 }
 
-spec fn Outcome.offered_by(self, i: Int) -> Int { @blocks(i).sum(block => block.mw) }
+pub spec fn Outcome.offered_by(self, i: Int) -> Int { @blocks(i).sum(block => block.mw) }
 
 pub fn clear(game: Game, forecast: Forecast, events: [Event]) -> Outcome {
   // The instructions, and not just the dispatch behind them, meet the demand.

@@ -76,6 +76,17 @@ data Team { unit: UnitNumber, total: Account }
 
 // Returns each team with its rank, best first.
 fn ranked(teams: [Team]) -> List<(Int, Team)> {
+  claim is_permutation(result.map(place => place.1), teams)
+  claim every (rank, team) in result {
+    rank == 1 + teams.count(rival => rival.total.gain() > team.total.gain())
+  }
+
+  claim every i in 1..result.size {
+    (above, below) = (result[i - 1].1, result[i].1)
+    above.total.gain() > below.total.gain()
+      or (above.total.gain() == below.total.gain() and above.unit <= below.unit)
+  }
+
   teams
     .sorted_by(team => (-team.total.gain(), team.unit))
     .map(team => (1 + teams.count(rival => rival.total.gain() > team.total.gain()), team))

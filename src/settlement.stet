@@ -1,5 +1,9 @@
 // Works out what each unit earned in an interval, which counts as one hour. It uses no port.
-import ./dispatch { Block, Megawatts, Price, Unit }
+part settlement_proofs
+
+import ./dispatch {
+  Block, Megawatts, Price, Unit, offered_below, offered_up_to, value_as_bid, value_below,
+}
 import ./game { Game, Player }
 import ./market { Outcome }
 
@@ -34,8 +38,45 @@ pub fn Account.add(edit self, other: Account) {
 pub fn settle(game: Game, outcome: Outcome) -> List<Account> {
   require outcome.instructions.size == game.units.size
 
+  // Each unit is paid the clearing price for its dispatch, and is fined only for a trip.
+  spec fine = (game.trip_penalty else 0).units
+  claim result.size == game.units.size
+  claim every i, instruction in outcome.instructions {
+    result[i].mwh == instruction.mw
+      and result[i].revenue == instruction.mw * (instruction.clearing_price else 0).units
+      and result[i].trips == (if instruction.trip is none { 0 } else { 1 })
+      and result[i].penalty == (if instruction.trip is none { 0 } else { fine })
+  }
+
+  // Its cost is that of its cheapest cost blocks.
+  claim every i, player in game.units {
+    if result[i].mwh <= player.capacity_mw {
+      is_least_cost(result[i].cost, costs_of(player), result[i].mwh)
+    }
+  }
+
+  // If the units were dispatched on their costs, only a penalty sets one apart from its benchmark.
+  spec outputs = outcome.instructions.map(instruction => instruction.mw)
+  spec price = outcome.dispatch.clearing_price
+  claim if is_at_cost(game.units, outcome.forecast.demand, outputs, price) {
+    every i, account in result {
+      if outcome.instructions[i].clearing_price == price { account.gain() == -account.penalty }
+    }
+  }
+
   at_cost = game.units.map(player => bidding_its_costs(player))
   ideal = dispatch.dispatch(at_cost, outcome.forecast.demand)
+  prove every i, player in game.units { dispatch.offered(at_cost[i]) == player.capacity_mw }
+  prove at_cost.sum(unit => dispatch.offered(unit)) == game.units.sum(player => player.capacity_mw)
+  prove is_at_cost(game.units, outcome.forecast.demand, ideal.outputs, ideal.clearing_price)
+  prove if is_at_cost(game.units, outcome.forecast.demand, outputs, price) {
+    outputs == ideal.outputs and price == ideal.clearing_price
+  } by {
+    is_unique(
+      game.units, outcome.forecast.demand, outputs, price, ideal.outputs, ideal.clearing_price,
+    )
+  }
+
   penalty = game.trip_penalty else 0
   List.filled_by(at_cost.size, i => {
     (instruction, ideal_mw) = (outcome.instructions[i], ideal.outputs[i])
@@ -52,6 +93,8 @@ pub fn settle(game: Game, outcome: Outcome) -> List<Account> {
 }
 
 fn bidding_its_costs(player: Player) -> Unit {
+  claim result.number == player.number and result.bid is some(bid) and bid == costs_of(player)
+
   blocks = player.cost else [Block { mw: player.capacity_mw, price: 0 }]
   Unit { number: player.number, bid: blocks }
 }
@@ -60,6 +103,18 @@ fn value_of(mw: Int, price: Price?) -> Cents { i128(mw) * (price else 0).units }
 
 // Dispatching a unit by itself, on its costs, uses its cheapest blocks first.
 fn cost_of(mw: Int, at_cost: Unit) -> Cents {
-  awards = dispatch.dispatch([at_cost], Megawatts(mw)).awards
-  awards.sum(award => value_of(award.used, award.offer.price))
+  claim if at_cost.bid is some(blocks) and mw <= dispatch.offered(at_cost) {
+    is_least_cost(result, blocks, mw)
+  }
+
+  plan = dispatch.dispatch([at_cost], Megawatts(mw))
+  prove if at_cost.bid is some(blocks) and mw <= dispatch.offered(at_cost) {
+    is_least_cost(value_as_bid(plan.awards), blocks, mw)
+  } by {
+    prove plan.outputs.sum() == plan.outputs[0]
+    prove plan.outputs[0] == mw
+    if plan.clearing_price is some(price) { dispatch.values_one_unit(at_cost, plan.awards, price) }
+  }
+
+  plan.awards.sum(award => value_of(award.used, award.offer.price))
 }
