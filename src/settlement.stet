@@ -111,8 +111,6 @@ fn cost_of(mw: Int, at_cost: Unit) -> Cents {
   prove if at_cost.bid is some(blocks) and mw <= dispatch.offered(at_cost) {
     is_least_cost(value_as_bid(plan.awards), blocks, mw)
   } by {
-    prove plan.outputs.sum() == plan.outputs[0]
-    prove plan.outputs[0] == mw
     if plan.clearing_price is some(price) { dispatch.values_one_unit(at_cost, plan.awards, price) }
   }
 

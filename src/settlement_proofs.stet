@@ -24,8 +24,6 @@ pub proof fn revenues_add_up(game: Game, forecast: Forecast, events: [Event]) {
   if market.clear(game, forecast, events) returns outcome {
     if settle(game, outcome) returns accounts {
       price = (outcome.dispatch.clearing_price else 0).units
-      prove accounts.sum(account => account.mwh)
-        == outcome.instructions.sum(instruction => instruction.mw)
       sum_scaled(accounts, price, account => account.mwh, account => account.revenue)
     }
   }
@@ -120,7 +118,6 @@ proof fn is_unique(
   }
 
   equal_if_none_is_less(a, b)
-  equal_if_none_is_less(b, a)
 }
 
 proof fn has_no_higher_price(players: [Player], a: [Int], p: Price, b: [Int], q: Price) {
@@ -132,6 +129,7 @@ proof fn has_no_higher_price(players: [Player], a: [Int], p: Price, b: [Int], q:
       offered_up_to(costs_of(player), p) <= offered_below(costs_of(player), q)
     }
 
+    // At the higher price every unit would sell at least as much, and one would sell more.
     prove every i in 0..a.size { a[i] <= b[i] }
     equal_if_none_is_less(a, b)
   }
