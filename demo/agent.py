@@ -1,22 +1,27 @@
-"""A starting point for a team's agent. Run as: python3 agent.py COST [FAULT INTERVAL]
+"""A starting point for a team's agent. Run as: python3 agent.py PRICE [FAULT INTERVAL]
 
-It bids 60% of its capacity at COST, and the rest at half as much again. To show a trip, FAULT makes
-it go wrong in that one interval, and is silent, late, garbled or crash.
+It bids 60% of its capacity at PRICE, and the rest at half as much again, but never above the cap. It
+ignores its `cost` line. To show a trip, FAULT makes it go wrong in that one interval, and is silent,
+late, garbled or crash.
 """
 import sys
 import time
 
-cost = float(sys.argv[1])
+price = float(sys.argv[1])
+cap = float("inf")
 fault, faulty_interval = sys.argv[2:] or (None, None)
 
 for line in sys.stdin:
     kind, *values = line.split()
     if kind == "unit":
         capacity = int(values[1])
+    elif kind == "cap":
+        cap = float(values[0])
     elif kind == "forecast":
         interval = values[0]
         base = capacity * 6 // 10
-        bid = f"bid {interval} {base}@{cost:.2f} {capacity - base}@{cost * 1.5:.2f}"
+        low, high = min(price, cap), min(price * 1.5, cap)
+        bid = f"bid {interval} {base}@{low:.2f} {capacity - base}@{high:.2f}"
         if interval == faulty_interval:
             if fault == "silent":
                 continue
