@@ -25,7 +25,7 @@ None.
   raise it to the cap.
 - A block may be used in part. A block of 0 MW is allowed, and never sets the price.
 - A price may be spelled in any way that comes to whole cents, such as `+5`, `.5`, `5.000` or `1e2`.
-  So may an amount in the game file, within JSON's own rules for numbers.
+  So may an amount in the game file, as a JSON number or in quotes.
 - One price, cap or penalty is within about 92 quadrillion of zero. A score's sums may be far larger.
 - A `price_cap`, `trip_penalty` or `cost` that's `null` counts as left out.
 - A cost block may be of 0 MW, and its price still can't be above the cap. A unit with no capacity
@@ -65,6 +65,6 @@ None.
 - The game stops if its recording can't be written. If only the log can't be, as on a full disk, the
   game goes on and exits with 101, and a replay prints the log. But closing the log's pipe, as
   `| head` does, ends the game with 141.
-- `score` checks the recording before it looks for `--unit`. So a damaged recording gives exit 1, even
-  for a unit that isn't in the game.
+- `score` checks the recording before it looks for `--unit`. So a damaged recording gives exit 1,
+  even for a unit that isn't in the game.
 - A recording with no intervals is scored as all zeros, with every unit ranked 1.

@@ -3,13 +3,14 @@
 Runs a market game for a power-systems course. Each team's agent program plays one generating unit.
 In every interval the coordinator sends out the demand forecast, waits a fixed time for bids,
 dispatches them in merit order and tells each agent what to produce. An agent that is silent, late,
-garbled or crashed is tripped for that interval.
+garbled or crashed is tripped for that interval. Afterwards, it scores the teams from the recording.
 
 ## Running a game
 Build it with `stet build`, which writes tmp/main. The demo takes six seconds, and needs Python 3.
 
     tmp/main run demo/game.json --record tmp/demo.jsonl
     tmp/main replay tmp/demo.jsonl
+    tmp/main score tmp/demo.jsonl
 
 `run` prints the log, and records what each agent wrote, when it was read and what the agent was
 told. The recording has to be a new file. `replay` starts no agent. It works the game out again from
@@ -21,6 +22,17 @@ interval, and the `units`, each with a `number`, a `capacity_mw` and its agent's
 run in the current folder. **Agents run with your rights,** so they could read each other's files,
 change the recording, or kill a rival or the coordinator. If that matters, begin each command with a
 sandbox of your choice.
+
+Three more fields are optional. Their amounts must come to whole cents.
+
+| Field | Example | Rule |
+|-|-|-|
+| `price_cap` | `300` | The highest price that may be bid. It isn't negative. |
+| `trip_penalty` | `250.50` | What each trip costs a team. It isn't negative, and defaults to 0. |
+| each unit's `cost` | `[{"mw": 90, "price": 28}, {"mw": 60, "price": 42.5}]` | What its output costs, in blocks that add up to exactly its capacity, in any order. A price may be negative, but not above the cap. |
+
+Either every unit has a `cost` or none does, and then all capacity costs 0.00. An agent is told only
+its own costs, but the game file and the recording hold everyone's.
 
 **The coordinator's own trouble trips units,** and a replay upholds those trips.
 - Don't suspend it, as with Ctrl-Z. If a deadline passes meanwhile, the bids that it hadn't read are
@@ -58,6 +70,47 @@ there's any shortfall. A replay logs an older recording by this rule too.
 
 `trip` and `late` are warnings, and so is `cleared` if the reserve is short.
 
+## The score
+`score RECORDING` works the game out again as a replay does, and prints only a table of
+comma-separated values. This is the demo's:
+
+    rank,unit,trips,mwh,revenue,cost,penalty,profit,benchmark,gain
+    1,3,0,440,26030.00,14990.00,0.00,11040.00,2070.00,8970.00
+    2,2,1,550,27960.00,16800.00,250.50,10909.50,4230.00,6679.50
+    3,4,1,100,9000.00,7200.00,250.50,1549.50,0.00,1549.50
+    4,1,1,960,37700.00,22800.00,250.50,14649.50,13800.00,849.50
+    total,,3,2050,100690.00,61790.00,751.50,38148.50,20100.00,18048.50
+
+Each row adds up a unit's intervals, which count as one hour each. Money is exact, to the cent.
+
+| Column | In one interval |
+|-|-|
+| `mwh` | Its dispatch |
+| `revenue` | That times the clearing price, even a negative one, or 0.00 with no price |
+| `cost` | The cost of that output, from its cheapest cost blocks first, whatever it bid |
+| `penalty` | The trip penalty if it tripped, for any reason |
+| `profit` | Revenue less cost and penalty |
+| `benchmark` | Its profit had every unit been online and bid just its costs |
+| `gain` | Profit less benchmark |
+
+Teams are ranked by gain, since a cheap plant makes a profit whoever plays it. Equal gains share a
+rank, as in 1, 2, 2, 4, with the lower unit number listed first. A team's gain depends on its rivals
+too: when one of them trips or withholds, the price may rise for everyone.
+
+`score RECORDING --unit 2` instead prints that team's statement, with a row for each interval and
+then the totals. The status is `online`, `silent`, `garbled` or `crashed`, and the price may be
+`none`. A unit that isn't in the game gives exit 2.
+
+    interval,status,price,mwh,revenue,cost,penalty,profit,benchmark,gain
+    1,online,30.00,90,2700.00,2520.00,0.00,180.00,180.00,0.00
+    2,silent,52.50,0,0.00,0.00,250.50,-250.50,360.00,-610.50
+    ...
+    total,,,550,27960.00,16800.00,250.50,10909.50,4230.00,6679.50
+
+A recording that's unusable, damaged or disagrees with its replay gets no table, only the replay's
+messages and exit code. One that ends after a whole interval is scored that far, benchmark included,
+with the replay's notice and exit 0. Older recordings can be scored too, with no costs or penalty.
+
 ## Writing an agent
 An agent keeps running, reads lines from standard input and writes lines to standard output.
 [demo/agent.py](demo/agent.py) is one to start from.
@@ -65,10 +118,13 @@ An agent keeps running, reads lines from standard input and writes lines to stan
 | Line | From | Meaning |
 |-|-|-|
 | `unit 2 150` | coordinator | You are unit 2, with a capacity of 150 MW. This comes first. |
+| `cap 300.00` | coordinator | You may not bid above 300.00. This comes next, if the game has a cap. |
+| `cost 90@28.00 60@42.50` | coordinator | 90 MW of your capacity costs 28.00 and 60 MW costs 42.50, in the game file's order. This comes next, if the game has costs. |
 | `forecast 3 380` | coordinator | Interval 3 is open for bids, and its demand is 380 MW. |
 | `bid 3 90@28 60@42.50` | agent | For interval 3, I offer 90 MW at 28.00 and 60 MW at 42.50. |
 | `dispatch 3 90 35.00 online` | coordinator | Produce 90 MW in interval 3. The clearing price is 35.00. |
 
+- The `unit`, `cap` and `cost` lines are sent again each time that your agent is started.
 - Answer each forecast with one `bid` line. End it with a line feed, and flush it.
 - A line with no line feed by the deadline isn't a bid. If that leaves you silent, and the line
   isn't blank, the log says `no bid within 500 ms, and its last output has no line feed`, with the
@@ -81,6 +137,8 @@ An agent keeps running, reads lines from standard input and writes lines to stan
   feed after it, is a late bid, which also costs only interval 1.
 - Megawatts are whole, and add up to at most your capacity. A price has up to two decimal places,
   and may be negative. `bid 3` alone offers nothing, and keeps you online.
+- A bid with any block above the cap, even one of 0 MW, is garbled. The log names its highest price,
+  as in `it bid 300.01, but the price cap is 300.00`, unless the bid is also over your capacity.
 - Any other output but a blank line is garbled, and so is a second bid. Debug on standard error.
 - If you tripped, `silent` or `garbled` takes the place of `online`. The price is `none` if nothing
   was dispatched. An agent that has crashed or been killed gets no instruction for that interval.
@@ -88,12 +146,12 @@ An agent keeps running, reads lines from standard input and writes lines to stan
 
 ## What's proved
 The proofs start from the lines, times and exits that the coordinator saw in an interval. They stop
-where an instruction is handed on for sending, or a result for recording or logging.
+where an instruction is handed on for sending, or a result for recording, logging or adding up.
 
 **Bids and trips**
 - A unit is online exactly when its own agent made one readable bid for that interval, in time and
-  within its capacity, wrote nothing garbled and didn't crash. No other agent's lines or exit can
-  change that.
+  within its capacity and the cap, wrote nothing garbled and didn't crash. No other agent's lines or
+  exit can change that.
 - Its accepted blocks are those in its line, with none dropped, added or changed.
 - A trip's reason is true of that agent.
 
@@ -103,6 +161,7 @@ where an instruction is handed on for sending, or a result for recording or logg
 - A unit sells all that it offered below the clearing price, and nothing that it offered above it.
   It sells at that price only if every lower unit number has sold all that it offered there.
 - Every unit's instruction has the same price, which is that of the dearest block in use.
+- No accepted block or clearing price is above the cap.
 - The reserve is `ok` exactly when the offers meet the demand, and still would without those of any
   one online unit. The spare megawatts and the largest unit are as "The log" defines them.
 
@@ -119,15 +178,28 @@ where an instruction is handed on for sending, or a result for recording or logg
 - A replay exits with 0 only if it read to the end of the file, reran and logged every interval in
   it, and found no difference. It starts no program.
 
-**Checked when a file is read:** that unit numbers are distinct, and quantities are in range.
+**The score,** in each interval
+- A unit's revenue is its dispatch times the clearing price. The revenues add up to that price times
+  the megawatts served, to the cent, and a tripped unit earns nothing.
+- Its cost is that of its cheapest cost blocks, and it pays the penalty exactly when it has tripped.
+- If every team bids just its costs and none trips, every gain is 0.00, however the teams order or
+  split their blocks.
+
+Given each team's total gain, it's also proved that every team is listed once, in order, with the
+right rank. No table is made unless the replay would exit with 0, and `score` starts no program.
+
+**Checked when a file is read:** that unit numbers are distinct, quantities and amounts are in range,
+and the costs keep to the rules above.
 
 **Only tested**
 - Starting, timing and stopping the agents, splitting their output into lines, and its limits. That
   includes the rule that unfinished text never trips the next good bid.
-- Writing each forecast and instruction to the right process.
+- Writing each forecast, instruction, cap and cost to the right process.
 - Which of several faults is given as a trip's reason, and a trip's detail.
 - The log's text and levels, and its `late`, `stderr` and `block` lines.
 - Printing the message for an interval that differs.
+- The benchmark's own amount, the subtractions that give profit and gain, adding up the intervals
+  and the teams, and the text of the tables.
 - That a recording survives a crash and reads back as it was written, so that a replay matches its
   game.
 - The other exit codes, and that no agent's output or exit can make the coordinator crash or hang.
