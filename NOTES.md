@@ -26,7 +26,7 @@ None.
 - A block may be used in part. A block of 0 MW is allowed, and never sets the price.
 - A price may be spelled in any way that comes to whole cents, such as `+5`, `.5`, `5.000` or `1e2`.
   So may an amount in the game file, as a JSON number or in quotes.
-- One price, cap or penalty is within about 92 quadrillion of zero. A score's sums may be far larger.
+- One price, cap or penalty is within about 92 quadrillion of zero. A score may be far larger.
 - A `price_cap`, `trip_penalty` or `cost` that's `null` counts as left out.
 - A cost block may be of 0 MW, and its price still can't be above the cap. A unit with no capacity
   may have the cost `[]`, and is then sent the line `cost` alone.

@@ -1,8 +1,8 @@
 """A starting point for a team's agent. Run as: python3 agent.py PRICE [FAULT INTERVAL]
 
-It bids 60% of its capacity at PRICE, and the rest at half as much again, but never above the cap. It
-ignores its `cost` line. To show a trip, FAULT makes it go wrong in that one interval, and is silent,
-late, garbled or crash.
+It bids 60% of its capacity at PRICE, and the rest at half as much again, but never above the cap.
+It ignores its `cost` line. To show a trip, FAULT makes it go wrong in that one interval, and is
+silent, late, garbled or crash.
 """
 import sys
 import time
