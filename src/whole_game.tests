@@ -1,6 +1,5 @@
 // Plays generated games through the real main, and compares what the agents hear and what the
 // instructor reads with a plain model of the spec. The model shares no code with the program.
-import arrays
 import exec { Script, ScriptStep }
 import server/scenarios { CommandResult, run_command }
 import ./main
@@ -166,11 +165,9 @@ fn benchmark(index: Int, demand: Demand, terms: Terms) -> Int {
 }
 
 // The columns from mwh to gain, with money in whole dollars.
-type Columns = [Int; 7]
+type Columns = List<Int>
 
-fn sum_of(rows: [Columns]) -> Columns {
-  arrays.map([0, 1, 2, 3, 4, 5, 6], column => rows.sum(row => row[column]))
-}
+fn sum_of(rows: [Columns]) -> Columns { List.filled_by(7, column => rows.sum(row => row[column])) }
 
 fn cells(row: Columns) -> Text {
   "{row[0]}," + row[1..].map(dollars => "{dollars}.00").join(",")
