@@ -1,7 +1,9 @@
 # Notes
 
 ## Open questions about the spec
-None.
+- Should the scarcity adder be able to take the price above the cap? Its ticket says that the price
+  is the dearest block's plus the adder, and doesn't mention the cap. Rule 9 is kept, so the price
+  stops at the cap: with a cap of 300 and an adder of 25.50, a block at 290.00 gives 300.00.
 
 ## Rules that must always hold
 1. The instructions add up to the demand exactly, in whole megawatts, or else the rest is declared
@@ -19,15 +21,22 @@ None.
    cent, and a tripped unit earns nothing.
 9. No accepted block or clearing price is above the cap.
 10. If every team bids just its costs and none trips, every gain is 0.00.
+11. For the same bids, the scarcity adder never changes any unit's megawatts, any trip or the
+    reserve.
+12. An interval whose reserve is `ok` has the price that it would have without the adder.
 
 ## Other rules
-- The clearing price is that of the dearest block in use, even in a shortfall. A shortfall doesn't
-  raise it to the cap.
+- The clearing price is that of the dearest block in use, plus the scarcity adder if the reserve is
+  short, but never more than the cap. A shortfall raises it no further than that.
+- The benchmark is priced by the same rule, for the sake of rule 10. So it has the adder exactly
+  when the reserve would be short with every unit online and bidding just its costs.
 - A block may be used in part. A block of 0 MW is allowed, and never sets the price.
 - A price may be spelled in any way that comes to whole cents, such as `+5`, `.5`, `5.000` or `1e2`.
   So may an amount in the game file, as a JSON number or in quotes.
-- One price, cap or penalty is within about 92 quadrillion of zero. A score may be far larger.
-- A `price_cap`, `trip_penalty` or `cost` that's `null` counts as left out.
+- One price, cap, penalty or adder is within about 92 quadrillion of zero. A score may be far
+  larger. In a game with no cap, the adder stops at the highest price, 92233720368547758.07.
+- The adder may be larger than the cap.
+- A `price_cap`, `trip_penalty`, `scarcity_adder` or `cost` that's `null` counts as left out.
 - A cost block may be of 0 MW, and its price still can't be above the cap. A unit with no capacity
   may have the cost `[]`, and is then sent the line `cost` alone.
 - A late bid is ignored even if it's above the cap.
