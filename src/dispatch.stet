@@ -26,7 +26,7 @@ pub data Dispatch {
   awards: List<Award>,  // in merit order
   outputs: List<Int>,   // the megawatts for each unit, in the order that the units were given
   shortfall: Int,
-  clearing_price: Price?,  // none if nothing is dispatched
+  marginal_price: Price?,  // that of the dearest block in use, or none if nothing is dispatched
   reserve: Reserve,
 }
 
@@ -99,20 +99,20 @@ pub fn dispatch(units: [Unit], demand: Megawatts) -> Dispatch {
   }
 
   // The price is that of a block in use, and no unit has to sell for less than it asked.
-  claim match result.clearing_price {
+  claim match result.marginal_price {
     some(price) => any award in result.awards { award.used > 0 and award.offer.price == price }
     none => result.shortfall == demand
   }
 
   claim every award in result.awards {
     if award.used > 0 {
-      result.clearing_price is some(price) and award.offer.price <= price
+      result.marginal_price is some(price) and award.offer.price <= price
     }
   }
 
   // The same from a team's side. It sells all that it offered below the price and nothing above it,
   // and sells at the price only after every lower unit number has sold all that it offered there.
-  claim if result.clearing_price is some(price) {
+  claim if result.marginal_price is some(price) {
     every i, unit in units {
       offered_below(blocks_of(unit), price)
         <= result.outputs[i]
@@ -120,7 +120,7 @@ pub fn dispatch(units: [Unit], demand: Megawatts) -> Dispatch {
     }
   }
 
-  claim if result.clearing_price is some(price) {
+  claim if result.marginal_price is some(price) {
     every i, unit in units {
       every j, rival in units {
         if rival.number < unit.number
@@ -132,7 +132,7 @@ pub fn dispatch(units: [Unit], demand: Megawatts) -> Dispatch {
   }
 
   // No lower price would have bought as much.
-  claim if result.clearing_price is some(price) {
+  claim if result.marginal_price is some(price) {
     any i, unit in units { result.outputs[i] > offered_below(blocks_of(unit), price) }
   }
 
@@ -150,12 +150,12 @@ pub fn dispatch(units: [Unit], demand: Megawatts) -> Dispatch {
   awards = fill(merit_order(units), demand)
   proof awards_are_shared_out(units, awards)
 
-  clearing_price = awards.last_where(award => award.used > 0)?.offer.price
-  prove if clearing_price is some(price) { is_split_at(awards, price) }
+  marginal_price = awards.last_where(award => award.used > 0)?.offer.price
+  prove if marginal_price is some(price) { is_split_at(awards, price) }
   prove every unit in units {
-    if clearing_price is some(price) { sells_at(awards, unit, price) }
+    if marginal_price is some(price) { sells_at(awards, unit, price) }
   } by {
-    if clearing_price is some(price) { each_sells_at(units, awards, unit, price) }
+    if marginal_price is some(price) { each_sells_at(units, awards, unit, price) }
   }
 
   // The block that set the price belongs to some unit.
@@ -168,7 +168,7 @@ pub fn dispatch(units: [Unit], demand: Megawatts) -> Dispatch {
     awards,
     outputs: units.map(unit => output_of(awards, unit.number)),
     shortfall: demand - served,
-    clearing_price,
+    marginal_price,
     reserve: reserve(units, served),
   }
 }

@@ -9,7 +9,7 @@ test "the cheapest blocks are used first, and the last one sets the price" {
   expect outcome.outputs == [60, 70]
   expect outcome.awards.map(award => award.used) == [60, 70, 0]
   expect outcome.shortfall == 0
-  expect outcome.clearing_price == 25.50
+  expect outcome.marginal_price == 25.50
 }
 
 test "a tie goes to the lower unit number, wherever that unit is listed" {
@@ -17,9 +17,9 @@ test "a tie goes to the lower unit number, wherever that unit is listed" {
 }
 
 test "a block that isn't used doesn't set the price" {
-  expect dispatch([online(1, [(50, -5), (50, 90)])], 50).clearing_price == -5
-  expect dispatch([online(1, [(50, 20), (0, 90)])], 80).clearing_price == 20
-  expect dispatch([online(1, [(50, 20)])], 0).clearing_price is none
+  expect dispatch([online(1, [(50, -5), (50, 90)])], 50).marginal_price == -5
+  expect dispatch([online(1, [(50, 20), (0, 90)])], 80).marginal_price == 20
+  expect dispatch([online(1, [(50, 20)])], 0).marginal_price is none
 }
 
 test "what the online units didn't offer is a shortfall" {
@@ -88,7 +88,7 @@ test "matches buying one megawatt at a time" (
   outcome = dispatch(units, demand)
   expect outcome.outputs == outputs
   expect outcome.shortfall == shortfall
-  expect outcome.clearing_price == price
+  expect outcome.marginal_price == price
 
   // The reserve is what's still for sale, and is enough if no one unit's loss causes a shortfall.
   expect outcome.reserve.spare == for_sale.size

@@ -1,7 +1,7 @@
 // Works out an interval's result from what the agents did. It uses no port, so a live game and a
 // replay can't come to different results.
 import ./bidding { Event, Standing, Window }
-import ./dispatch { Block, Dispatch, Unit, UnitNumber, offered_below, offered_up_to }
+import ./dispatch { Block, Dispatch, Price, Unit, UnitNumber, offered_below, offered_up_to }
 import ./game { Game, Interval, Player }
 import ./protocol { Forecast, Instruction }
 
@@ -14,6 +14,7 @@ pub data Outcome {
   late_bids: List<LateBid>,
   stderr: List<(UnitNumber, Text)>,
   dispatch: Dispatch,
+  clearing_price: Price?,  // what each megawatt-hour is paid, or none if nothing is dispatched
   instructions: List<Instruction>,
 }
 
@@ -57,7 +58,7 @@ pub fn clear(game: Game, forecast: Forecast, events: [Event]) -> Outcome {
 
   // Every unit is told the same price, and the reason for its own trip.
   claim every i, instruction in result.instructions {
-    instruction.clearing_price == result.dispatch.clearing_price
+    instruction.clearing_price == result.clearing_price
       and if result.standings[i].1 is :tripped(trip) { instruction.trip == trip.reason }
   }
 
@@ -65,10 +66,12 @@ pub fn clear(game: Game, forecast: Forecast, events: [Event]) -> Outcome {
   spec served = result.instructions.sum(instruction => instruction.mw)
   spec offered = range_list(0, game.units.size).sum(i => result.offered_by(i))
   claim served == min(forecast.demand, offered)
-  claim (result.dispatch.clearing_price is none) == (served == 0)
+  claim (result.dispatch.marginal_price is none) == (served == 0)
+  claim result.clearing_price == result.dispatch.marginal_price
 
-  // A unit sells all that it offered below the price, and nothing that it offered above it.
-  claim if result.dispatch.clearing_price is some(price) {
+  // A unit sells all that it offered below the marginal price, and nothing that it offered above
+  // it.
+  claim if result.dispatch.marginal_price is some(price) {
     every i, instruction in result.instructions {
       offered_below(result.blocks(i), price)
         <= instruction.mw
@@ -76,8 +79,8 @@ pub fn clear(game: Game, forecast: Forecast, events: [Event]) -> Outcome {
     }
   }
 
-  // It sells at the price only after every lower unit number has sold all that it offered there.
-  claim if result.dispatch.clearing_price is some(price) {
+  // It sells at that price only after every lower unit number has sold all that it offered there.
+  claim if result.dispatch.marginal_price is some(price) {
     every i, instruction in result.instructions {
       every j, rival in result.instructions {
         if rival.unit < instruction.unit
@@ -88,8 +91,8 @@ pub fn clear(game: Game, forecast: Forecast, events: [Event]) -> Outcome {
     }
   }
 
-  // Some unit does sell at the price, so no lower one would have bought as much.
-  claim if result.dispatch.clearing_price is some(price) {
+  // Some unit does sell at that price, so no lower one would have bought as much.
+  claim if result.dispatch.marginal_price is some(price) {
     any i, instruction in result.instructions {
       instruction.mw > offered_below(result.blocks(i), price)
     }
@@ -102,9 +105,7 @@ pub fn clear(game: Game, forecast: Forecast, events: [Event]) -> Outcome {
     }
   }
 
-  claim if game.price_cap is some(cap) and result.dispatch.clearing_price is some(price) {
-    price <= cap
-  }
+  claim if game.price_cap is some(cap) and result.clearing_price is some(price) { price <= cap }
 
   // The reserve counts only what was offered.
   spec reserve = result.dispatch.reserve
@@ -139,11 +140,12 @@ pub fn clear(game: Game, forecast: Forecast, events: [Event]) -> Outcome {
   prove every i, player in game.units { dispatch.offered(units[i]) <= player.capacity_mw }
 
   plan = dispatch.dispatch(units, forecast.demand)
+  clearing_price = plan.marginal_price
   instructions = List.filled_by(units.size, i => Instruction {
     interval: forecast.interval,
     unit: units[i].number,
     mw: plan.outputs[i],
-    clearing_price: plan.clearing_price,
+    clearing_price,
     trip: if standings[i].1 is :tripped(trip) { trip.reason } else { none },
   })
 
@@ -153,6 +155,7 @@ pub fn clear(game: Game, forecast: Forecast, events: [Event]) -> Outcome {
     late_bids: late_bids(window, events),
     stderr: events.filter_map(event => stderr_of(event)),
     dispatch: plan,
+    clearing_price,
     instructions,
   }
 

@@ -108,7 +108,7 @@ fn log_summary(outcome: Outcome) {
   log(level, "cleared", outcome.forecast.interval, [
     ("demand_mw", "{outcome.forecast.demand}"),
     ("shortfall_mw", "{plan.shortfall}"),
-    ("price", unquoted_line(price_text(plan.clearing_price))),
+    ("price", unquoted_line(price_text(outcome.clearing_price))),
     ("spare_mw", "{plan.reserve.spare}"),
     ("largest_unit_mw", "{plan.reserve.largest_unit}"),
     ("reserve", reserve),

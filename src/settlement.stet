@@ -57,7 +57,7 @@ pub fn settle(game: Game, outcome: Outcome) -> List<Account> {
 
   // If the units were dispatched on their costs, only a penalty sets one apart from its benchmark.
   spec outputs = outcome.instructions.map(instruction => instruction.mw)
-  spec price = outcome.dispatch.clearing_price
+  spec price = outcome.dispatch.marginal_price
   claim if is_at_cost(game.units, outcome.forecast.demand, outputs, price) {
     every i, account in result {
       if outcome.instructions[i].clearing_price == price { account.gain() == -account.penalty }
@@ -68,12 +68,12 @@ pub fn settle(game: Game, outcome: Outcome) -> List<Account> {
   ideal = dispatch.dispatch(at_cost, outcome.forecast.demand)
   prove every i, player in game.units { dispatch.offered(at_cost[i]) == player.capacity_mw }
   prove at_cost.sum(unit => dispatch.offered(unit)) == game.units.sum(player => player.capacity_mw)
-  prove is_at_cost(game.units, outcome.forecast.demand, ideal.outputs, ideal.clearing_price)
+  prove is_at_cost(game.units, outcome.forecast.demand, ideal.outputs, ideal.marginal_price)
   prove if is_at_cost(game.units, outcome.forecast.demand, outputs, price) {
-    outputs == ideal.outputs and price == ideal.clearing_price
+    outputs == ideal.outputs and price == ideal.marginal_price
   } by {
     is_unique(
-      game.units, outcome.forecast.demand, outputs, price, ideal.outputs, ideal.clearing_price,
+      game.units, outcome.forecast.demand, outputs, price, ideal.outputs, ideal.marginal_price,
     )
   }
 
@@ -87,7 +87,7 @@ pub fn settle(game: Game, outcome: Outcome) -> List<Account> {
       revenue: value_of(instruction.mw, instruction.clearing_price),
       cost: cost_of(instruction.mw, at_cost[i]),
       penalty: if has_tripped { penalty.units } else { 0 },
-      benchmark: value_of(ideal_mw, ideal.clearing_price) - cost_of(ideal_mw, at_cost[i]),
+      benchmark: value_of(ideal_mw, ideal.marginal_price) - cost_of(ideal_mw, at_cost[i]),
     }
   })
 }
@@ -111,7 +111,7 @@ fn cost_of(mw: Int, at_cost: Unit) -> Cents {
   prove if at_cost.bid is some(blocks) and mw <= dispatch.offered(at_cost) {
     is_least_cost(value_as_bid(plan.awards), blocks, mw)
   } by {
-    if plan.clearing_price is some(price) { dispatch.values_one_unit(at_cost, plan.awards, price) }
+    if plan.marginal_price is some(price) { dispatch.values_one_unit(at_cost, plan.awards, price) }
   }
 
   plan.awards.sum(award => value_of(award.used, award.offer.price))

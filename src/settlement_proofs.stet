@@ -11,8 +11,7 @@ pub proof fn revenues_add_up(game: Game, forecast: Forecast, events: [Event]) {
   claim if market.clear(game, forecast, events) returns outcome {
     if settle(game, outcome) returns accounts {
       accounts.sum(account => account.revenue)
-          == (outcome.dispatch.clearing_price else 0).units
-            * (forecast.demand - outcome.dispatch.shortfall)
+          == (outcome.clearing_price else 0).units * (forecast.demand - outcome.dispatch.shortfall)
         and every i, account in accounts {
           if outcome.standings[i].1 is :tripped(_) {
             account.revenue == 0 and account.profit() <= 0
@@ -23,7 +22,7 @@ pub proof fn revenues_add_up(game: Game, forecast: Forecast, events: [Event]) {
 
   if market.clear(game, forecast, events) returns outcome {
     if settle(game, outcome) returns accounts {
-      price = (outcome.dispatch.clearing_price else 0).units
+      price = (outcome.clearing_price else 0).units
       sum_scaled(accounts, price, account => account.mwh, account => account.revenue)
     }
   }
@@ -44,7 +43,7 @@ pub proof fn bidding_costs_gains_nothing(game: Game, forecast: Forecast, events:
       outputs = outcome.instructions.map(instruction => instruction.mw)
       prove range_list(0, game.units.size).sum(i => outcome.offered_by(i))
         == game.units.sum(player => player.capacity_mw)
-      prove is_at_cost(game.units, forecast.demand, outputs, outcome.dispatch.clearing_price)
+      prove is_at_cost(game.units, forecast.demand, outputs, outcome.dispatch.marginal_price)
     }
   }
 }
@@ -76,12 +75,12 @@ spec fn is_least_cost(cost: Int, blocks: [Block], mw: Int) -> Bool {
 }
 
 // Whether the dispatch rules allow these outputs and this price, when every unit bids its costs.
-spec fn is_at_cost(players: [Player], demand: Int, outputs: [Int], clearing_price: Price?) -> Bool {
+spec fn is_at_cost(players: [Player], demand: Int, outputs: [Int], marginal_price: Price?) -> Bool {
   outputs.size == players.size
     and outputs.sum() == min(demand, players.sum(player => player.capacity_mw))
     and (every output in outputs { output >= 0 })
-    and (clearing_price is none) == (outputs.sum() == 0)
-    and if clearing_price is some(price) { is_sold_at(players, outputs, price) }
+    and (marginal_price is none) == (outputs.sum() == 0)
+    and if marginal_price is some(price) { is_sold_at(players, outputs, price) }
 }
 
 spec fn is_sold_at(players: [Player], outputs: [Int], price: Price) -> Bool {
