@@ -1,5 +1,5 @@
 // The instructor's game file: who plays, what the demand is, how long agents have to bid, and the
-// amounts that the score is worked out from.
+// amounts that the price and the score are worked out from.
 import json { Json }
 import ./dispatch { Block, Megawatts, Price, UnitNumber }
 
@@ -32,7 +32,8 @@ pub data Game is Json {
   bid_window_ms: WindowMs,
   demand_mw: List<Megawatts>,  // one for each interval
   price_cap: Amount? = none,
-  trip_penalty: Amount? = none,  // none counts as 0, and is left out of the recording
+  trip_penalty: Amount? = none,    // none counts as 0, and is left out of the recording
+  scarcity_adder: Amount? = none,  // likewise
   units: Players,
 }
   where units.all(unit => unit.cost is none) or units.all(unit => unit.cost is not none),

@@ -59,6 +59,15 @@ test "a price cap is in whole cents, and isn't negative" {
   expect problem_with("500,", "500, \"price_cap\": {wrong},").contains("price_cap")
 }
 
+test "a scarcity adder is in whole cents, isn't negative, and may be larger than the cap" {
+  (written, adder) = each<(Str, Price?)>(("25.50", 25.5), ("0", 0), ("301", 301), ("null", none))
+  file = with_costs.replace("500,", "500, \"scarcity_adder\": {written},")
+  expect parse(file).scarcity_adder == adder
+
+  wrong = each("-0.01", "25.505", "1e30", "true", `"lots"`, "[25]")
+  expect problem_with("500,", "500, \"scarcity_adder\": {wrong},").contains("scarcity_adder")
+}
+
 test "costs and a trip penalty are read" {
   game = parse(with_costs)
   expect game.trip_penalty == 250.5

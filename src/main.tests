@@ -97,6 +97,20 @@ test "a game whose costs don't add up is refused" {
   })
 }
 
+fn game_with_adder(adder: Str) -> Text {
+  game_json.replace(" ", "").replace(`"units"`, "\"scarcity_adder\":{adder},\"units\"")
+}
+
+test "a game whose scarcity adder is negative or has part of a cent is refused" {
+  with_game(() => {
+    write_file("game.json", game_with_adder(each("-0.01", "25.505")))
+    result = run_command("run game.json --record r.jsonl")
+    expect result.exit_code == 2 and result.stdout == ""
+    expect result.stderr.contains("scarcity_adder")
+    expect read_file("r.jsonl") is none and Exec.calls.is_empty()
+  })
+}
+
 const priced_game_json = `{"bid_window_ms":1000,"demand_mw":[40,40],"price_cap":300.00,`
   + `"trip_penalty":100.00,"units":[{"number":1,"capacity_mw":50,"command":["coal"],`
   + `"cost":[{"mw":20,"price":42.50},{"mw":30,"price":28.00}]},`
@@ -135,7 +149,7 @@ test "a game in which every unit trips is scored" {
 
 test "the recording's first line has the game file's fields, and no others" {
   with_game(() => {
-    file = each(priced_game_json, game_json.replace(" ", ""))
+    file = each(priced_game_json, game_json.replace(" ", ""), game_with_adder("25.50"))
     write_file("game.json", file)
     (_, recorded) = play_game()
     expect recorded.lines()[0] == "\{\"game\":{file}}"
