@@ -111,6 +111,23 @@ test "a game whose scarcity adder is negative or has part of a cent is refused" 
   })
 }
 
+test "agents are told the price with the adder, and get no new line" {
+  with_game(() => {
+    write_file("game.json", game_with_adder("25.50"))
+    (log, recorded) = play_game()
+    expect Exec.stdin_of(0).lines() == [
+      "unit 1 100",
+      "forecast 1 80",
+      "dispatch 1 0 65.50 silent",
+      "forecast 2 120",
+      "dispatch 2 100 61.00 online",
+    ]
+
+    expect recorded.contains(`{"interval":1,"unit":2,"mw":80,"clearing_price":65.50}`)
+    expect replay_of(recorded) == CommandResult { stdout: log }
+  })
+}
+
 const priced_game_json = `{"bid_window_ms":1000,"demand_mw":[40,40],"price_cap":300.00,`
   + `"trip_penalty":100.00,"units":[{"number":1,"capacity_mw":50,"command":["coal"],`
   + `"cost":[{"mw":20,"price":42.50},{"mw":30,"price":28.00}]},`

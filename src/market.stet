@@ -25,6 +25,18 @@ pub spec fn Outcome.blocks(self, i: Int) -> [Block] {
 
 pub spec fn Outcome.offered_by(self, i: Int) -> Int { @blocks(i).sum(block => block.mw) }
 
+// The rule for the clearing price, in exact cents. Keep it apart from the code in `price_of`, so
+// that one slip can't change both.
+pub spec fn is_priced(game: Game, plan: Dispatch, clearing_price: Price?) -> Bool {
+  marginal = plan.marginal_price else return clearing_price is none
+  price = clearing_price else return false
+  if not plan.is_short_of_reserve() { return price == marginal }
+  price.units == min(
+    marginal.units + (game.scarcity_adder else 0).units,
+    game.price_cap?.units else Int.max_value(),
+  )
+}
+
 pub fn clear(game: Game, forecast: Forecast, events: [Event]) -> Outcome {
   // The instructions, and not just the dispatch behind them, meet the demand.
   claim result.instructions.sum(instruction => instruction.mw) + result.dispatch.shortfall
@@ -67,7 +79,7 @@ pub fn clear(game: Game, forecast: Forecast, events: [Event]) -> Outcome {
   spec offered = range_list(0, game.units.size).sum(i => result.offered_by(i))
   claim served == min(forecast.demand, offered)
   claim (result.dispatch.marginal_price is none) == (served == 0)
-  claim result.clearing_price == result.dispatch.marginal_price
+  claim is_priced(game, result.dispatch, result.clearing_price)
 
   // A unit sells all that it offered below the marginal price, and nothing that it offered above
   // it.
@@ -140,7 +152,7 @@ pub fn clear(game: Game, forecast: Forecast, events: [Event]) -> Outcome {
   prove every i, player in game.units { dispatch.offered(units[i]) <= player.capacity_mw }
 
   plan = dispatch.dispatch(units, forecast.demand)
-  clearing_price = plan.marginal_price
+  clearing_price = price_of(game, plan)
   instructions = List.filled_by(units.size, i => Instruction {
     interval: forecast.interval,
     unit: units[i].number,
@@ -163,6 +175,20 @@ pub fn clear(game: Game, forecast: Forecast, events: [Event]) -> Outcome {
   prove units.sum(unit => dispatch.offered(unit))
     == range_list(0, game.units.size).sum(i => outcome.offered_by(i))
   outcome
+}
+
+const highest_price = Price.units(Int.max_value())
+
+// Returns the clearing price. The adder takes it no higher than a block could have been bid, which
+// is the cap, or else the highest price that can be recorded.
+pub fn price_of(game: Game, plan: Dispatch) -> Price? {
+  claim is_priced(game, plan, result)
+
+  marginal = try plan.marginal_price
+  if not plan.is_short_of_reserve() { return marginal }
+  ceiling: Price = game.price_cap else highest_price
+  raised = marginal.checked_add(game.scarcity_adder else 0) else return ceiling
+  min(raised, ceiling)
 }
 
 fn unit_of(player: Player, standing: Standing) -> Unit {

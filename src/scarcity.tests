@@ -1,0 +1,141 @@
+// These tests take recordings that have a scarcity adder through the real main.
+import server/scenarios { CommandResult }
+import ./recordings { round, run_on }
+
+with scenarios
+
+// A recording's first line, for a game with these fields and this many units of 100 MW.
+fn header(fields: Str, unit_count: Size) -> Text {
+  units = List.filled_by(unit_count, i => {
+    "\{\"number\": {i + 1}, \"capacity_mw\": 100, \"command\": [\"agent\"]}"
+  })
+
+  "\{\"game\": \{\"bid_window_ms\": 500, {fields}, \"units\": [{units.join(",")}]}}"
+}
+
+test "the adder comes in with the first megawatt that leaves the reserve short" {
+  recorded = [
+    header(`"demand_mw": [200, 201], "scarcity_adder": 25.5`, 3),
+    round(1, "42.0", [
+      (1, "100@20", 100, "online"),
+      (2, "100@42", 100, "online"),
+      (3, "1@42 99@50", 0, "online"),
+    ]),
+    round(2, "67.5", [
+      (1, "100@20", 100, "online"),
+      (2, "100@42", 100, "online"),
+      (3, "1@42 99@50", 1, "online"),
+    ]),
+  ]
+
+  expect run_on(recorded, "replay r.jsonl") == CommandResult {
+    stdout: """
+      info: bid interval=1 unit=1 offered_mw=100 after_ms=5
+      info: bid interval=1 unit=2 offered_mw=100 after_ms=5
+      info: bid interval=1 unit=3 offered_mw=100 after_ms=5
+      info: block interval=1 unit=1 price=20.00 offered_mw=100 used_mw=100
+      info: block interval=1 unit=2 price=42.00 offered_mw=100 used_mw=100
+      info: block interval=1 unit=3 price=42.00 offered_mw=1 used_mw=0
+      info: block interval=1 unit=3 price=50.00 offered_mw=99 used_mw=0
+      info: dispatch interval=1 unit=1 mw=100
+      info: dispatch interval=1 unit=2 mw=100
+      info: dispatch interval=1 unit=3 mw=0
+      info: cleared interval=1 demand_mw=200 shortfall_mw=0 price=42.00 spare_mw=100 largest_unit_mw=100 reserve=ok
+      info: bid interval=2 unit=1 offered_mw=100 after_ms=5
+      info: bid interval=2 unit=2 offered_mw=100 after_ms=5
+      info: bid interval=2 unit=3 offered_mw=100 after_ms=5
+      info: block interval=2 unit=1 price=20.00 offered_mw=100 used_mw=100
+      info: block interval=2 unit=2 price=42.00 offered_mw=100 used_mw=100
+      info: block interval=2 unit=3 price=42.00 offered_mw=1 used_mw=1
+      info: block interval=2 unit=3 price=50.00 offered_mw=99 used_mw=0
+      info: dispatch interval=2 unit=1 mw=100
+      info: dispatch interval=2 unit=2 mw=100
+      info: dispatch interval=2 unit=3 mw=1
+      warn: cleared interval=2 demand_mw=201 shortfall_mw=0 price=67.50 spare_mw=99 largest_unit_mw=100 reserve=short
+
+      """,
+  }
+}
+
+test "the adder applies in a shortfall and to a negative price, but not when there's no price" {
+  recorded = [
+    header(`"demand_mw": [250, 60, 60], "scarcity_adder": 25.5`, 2),
+    round(1, "115.5", [(1, "100@20", 100, "online"), (2, "60@90 0@200", 60, "online")]),
+    round(2, "20.5", [(1, "100@-5", 60, "online"), (2, none, 0, "silent")]),
+    round(3, "null", [(1, "", 0, "online"), (2, none, 0, "silent")]),
+  ]
+
+  expect run_on(recorded, "replay r.jsonl") == CommandResult {
+    stdout: """
+      info: bid interval=1 unit=1 offered_mw=100 after_ms=5
+      info: bid interval=1 unit=2 offered_mw=60 after_ms=5
+      info: block interval=1 unit=1 price=20.00 offered_mw=100 used_mw=100
+      info: block interval=1 unit=2 price=90.00 offered_mw=60 used_mw=60
+      info: block interval=1 unit=2 price=200.00 offered_mw=0 used_mw=0
+      info: dispatch interval=1 unit=1 mw=100
+      info: dispatch interval=1 unit=2 mw=60
+      warn: cleared interval=1 demand_mw=250 shortfall_mw=90 price=115.50 spare_mw=0 largest_unit_mw=100 reserve=short
+      info: bid interval=2 unit=1 offered_mw=100 after_ms=5
+      warn: trip interval=2 unit=2 reason=silent detail="no bid within 500 ms"
+      info: block interval=2 unit=1 price=-5.00 offered_mw=100 used_mw=60
+      info: dispatch interval=2 unit=1 mw=60
+      info: dispatch interval=2 unit=2 mw=0
+      warn: cleared interval=2 demand_mw=60 shortfall_mw=0 price=20.50 spare_mw=40 largest_unit_mw=100 reserve=short
+      info: bid interval=3 unit=1 offered_mw=0 after_ms=5
+      warn: trip interval=3 unit=2 reason=silent detail="no bid within 500 ms"
+      info: dispatch interval=3 unit=1 mw=0
+      info: dispatch interval=3 unit=2 mw=0
+      warn: cleared interval=3 demand_mw=60 shortfall_mw=60 price=none spare_mw=0 largest_unit_mw=0 reserve=short
+
+      """,
+  }
+}
+
+test "a recorded price that lacks the adder differs from its replay, unless the adder is 0" {
+  (adder, price, exit_code, stderr) = each<(Str, Str, u8, Str)>(
+    (
+      "0.01",
+      "42.01",
+      1,
+      "coordinator: interval 1: the recorded instructions differ from the replay's\n",
+    ),
+    ("0", "42.00", 0, ""),
+  )
+  recorded = [
+    header("\"demand_mw\": [80], \"scarcity_adder\": {adder}", 1),
+    round(1, "42.0", [(1, "100@42", 80, "online")]),
+  ]
+
+  stdout = """
+    info: bid interval=1 unit=1 offered_mw=100 after_ms=5
+    info: block interval=1 unit=1 price=42.00 offered_mw=100 used_mw=80
+    info: dispatch interval=1 unit=1 mw=80
+    warn: cleared interval=1 demand_mw=80 shortfall_mw=0 price={price} spare_mw=20 largest_unit_mw=100 reserve=short
+
+    """
+  expect run_on(recorded, "replay r.jsonl") == CommandResult { exit_code, stdout, stderr }
+}
+
+test "the adder stops at the cap, or at the highest price if there's no cap" {
+  highest = "92233720368547758.07"
+  (cap, adder, bid, price) = each<(Str, Str, Str, Str)>(
+    ("300", "25.5", "274.49", "299.99"),
+    ("300", "25.5", "274.50", "300.00"),
+    ("300", "25.5", "290", "300.00"),
+    ("300", "25.5", "300", "300.00"),
+    ("0", "25.5", "-30", "-4.50"),
+    ("0", "25.5", "-5", "0.00"),
+    ("300", highest, "300", "300.00"),
+    ("null", "25.5", "92233720368547732.56", "92233720368547758.06"),
+    ("null", "25.5", highest, highest),
+    ("null", highest, highest, highest),
+    ("null", highest, "-92233720368547758.08", "-0.01"),
+  )
+  recorded = [
+    header("\"demand_mw\": [80], \"price_cap\": {cap}, \"scarcity_adder\": {adder}", 1),
+    round(1, price, [(1, "100@{bid}", 80, "online")]),
+  ]
+
+  result = run_on(recorded, "replay r.jsonl")
+  expect result.exit_code == 0 and result.stdout.contains(" price={price} spare_mw=20 ")
+}
