@@ -139,3 +139,56 @@ test "the adder stops at the cap, or at the highest price if there's no cap" {
   result = run_on(recorded, "replay r.jsonl")
   expect result.exit_code == 0 and result.stdout.contains(" price={price} spare_mw=20 ")
 }
+
+// The reserve is short when unit 2 trips in interval 2, and when unit 3 withholds in interval 3.
+fn three_teams() -> List<Text> {
+  [
+    `{"game": {"bid_window_ms": 500, "demand_mw": [150, 150, 150], "price_cap": 300,`
+      + `"trip_penalty": 100, "scarcity_adder": 25.5, "units": [`
+      + `{"number": 1, "capacity_mw": 100, "command": ["a"], "cost": [{"mw": 100, "price": 20}]},`
+      + `{"number": 2, "capacity_mw": 100, "command": ["a"], "cost": [{"mw": 100, "price": 30}]},`
+      + `{"number": 3, "capacity_mw": 100, "command": ["a"], "cost": [{"mw": 100, "price": 40}]}`
+      + `]}}`,
+    round(1, "30.0", [
+      (1, "100@20", 100, "online"),
+      (2, "100@30", 50, "online"),
+      (3, "100@40", 0, "online"),
+    ]),
+    round(2, "65.5", [
+      (1, "100@20", 100, "online"),
+      (2, none, 0, "silent"),
+      (3, "100@40", 50, "online"),
+    ]),
+    round(3, "55.5", [
+      (1, "100@20", 100, "online"),
+      (2, "100@30", 50, "online"),
+      (3, "49@40", 0, "online"),
+    ]),
+  ]
+}
+
+test "the score pays the price with the adder" {
+  expect run_on(three_teams(), "score r.jsonl") == CommandResult {
+    stdout: """
+      rank,unit,trips,mwh,revenue,cost,penalty,profit,benchmark,gain
+      1,1,0,300,15100.00,6000.00,0.00,9100.00,3000.00,6100.00
+      2,3,0,50,3275.00,2000.00,0.00,1275.00,0.00,1275.00
+      3,2,1,100,4275.00,3000.00,100.00,1175.00,0.00,1175.00
+      total,,1,450,22650.00,11000.00,100.00,11550.00,3000.00,8550.00
+
+      """,
+  }
+}
+
+test "a team's statement shows the price with the adder" {
+  expect run_on(three_teams(), "score r.jsonl --unit 2") == CommandResult {
+    stdout: """
+      interval,status,price,mwh,revenue,cost,penalty,profit,benchmark,gain
+      1,online,30.00,50,1500.00,1500.00,0.00,0.00,0.00,0.00
+      2,silent,65.50,0,0.00,0.00,100.00,-100.00,0.00,-100.00
+      3,online,55.50,50,2775.00,1500.00,0.00,1275.00,0.00,1275.00
+      total,,,100,4275.00,3000.00,100.00,1175.00,0.00,1175.00
+
+      """,
+  }
+}

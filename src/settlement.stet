@@ -77,6 +77,7 @@ pub fn settle(game: Game, outcome: Outcome) -> List<Account> {
     )
   }
 
+  ideal_price = market.price_of(game, ideal)
   penalty = game.trip_penalty else 0
   List.filled_by(at_cost.size, i => {
     (instruction, ideal_mw) = (outcome.instructions[i], ideal.outputs[i])
@@ -87,7 +88,7 @@ pub fn settle(game: Game, outcome: Outcome) -> List<Account> {
       revenue: value_of(instruction.mw, instruction.clearing_price),
       cost: cost_of(instruction.mw, at_cost[i]),
       penalty: if has_tripped { penalty.units } else { 0 },
-      benchmark: value_of(ideal_mw, ideal.marginal_price) - cost_of(ideal_mw, at_cost[i]),
+      benchmark: value_of(ideal_mw, ideal_price) - cost_of(ideal_mw, at_cost[i]),
     }
   })
 }

@@ -38,6 +38,19 @@ test "a tripped unit earns nothing and pays the penalty, and its benchmark is as
   expect coal.profit() == -250_50 and coal.gain() == -565_50
 }
 
+test "the benchmark has the adder if the reserve would be short with every unit bidding its costs" {
+  (demand, cap, benchmark) = each<(Megawatts, game.Amount?, Cents)>(
+    (80, none, 315_00),  // 60 MW at 25.25, which cost 20.00, since the reserve would be enough
+    (81, none, 915_00),  // at 35.25
+    (81, 30, 600_00),    // at the cap
+  )
+  scarce = Game { ..coal_and_gas(), price_cap: cap, scarcity_adder: 10 }
+
+  // What the teams really did makes no difference to it.
+  bids = each<[Str; 2]>(["100@1", "80@2"], ["100@1", ""], ["", ""])
+  expect accounts_for(scarce, demand, bids)[0].benchmark == benchmark
+}
+
 test "a negative price is paid, and a negative cost is earned" {
   wind = game_of([player(1, [(10, -7)])])
   account = accounts_for(wind, 10, ["10@-0.05"])[0]
@@ -70,6 +83,8 @@ type Demand = Int where 0 <= it <= 30
 test "teams that bid just their costs gain nothing, however they order and split the blocks" (
   costs: [[(Quantity, Dollars); 3]; 3],
   demand: Demand,
+  scarcity_adder: game.Amount?,
+  has_cap: Bool,
 ) {
   numbers = [7, 2, 5]
   units = List.filled_by(3, i => {
@@ -80,6 +95,8 @@ test "teams that bid just their costs gain nothing, however they order and split
     blocks.reversed().map(((mw, price)) => "{mw / 2}@{price} {mw - mw / 2}@{price}").join(" ")
   })
 
-  accounts = accounts_for(game_of(units), demand, bids.map(bid => bid[..]))
+  price_cap: game.Amount? = if has_cap { 2 } else { none }
+  terms = Game { ..game_of(units), price_cap, scarcity_adder }
+  accounts = accounts_for(terms, demand, bids.map(bid => bid[..]))
   expect accounts.all(account => account.trips == 0 and account.gain() == 0)
 }
