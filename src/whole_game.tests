@@ -41,10 +41,22 @@ fn Turn.conduct(self) -> Conduct {
 const units: [(Int, Int); 3] = [(7, 9), (2, 8), (5, 12)]
 
 type Cap = Int where 0 <= it <= 2
+type Adder = Int where 0 <= it <= 3
 
 // The game file's optional fields. Each unit's cost has three blocks, of which the last has the
 // rest of its capacity.
-data Terms { cap: Cap? = none, penalty: u8? = none, costs: [[(Quantity, Dollars); 3]; 3]? = none }
+data Terms {
+  cap: Cap? = none,
+  penalty: u8? = none,
+  adder: Adder? = none,
+  costs: [[(Quantity, Dollars); 3]; 3]? = none,
+}
+
+// The price when the dearest megawatt that's bought is at `dearest`.
+fn Terms.price(self, dearest: Int, is_secure: Bool) -> Int {
+  asked = if @adder is some(adder) and not is_secure { dearest + adder } else { dearest }
+  if @cap is some(cap) and asked > cap { cap } else { asked }
+}
 
 fn Terms.cost_blocks(self, index: Int) -> List<(Int, Int)> {
   capacity = units[index].1
@@ -72,6 +84,7 @@ fn game_file(demands: [Demand], terms: Terms) -> Text {
   var file = "\{\"bid_window_ms\": 500, \"demand_mw\": {demands}, \"units\": [{players.join(",")}]"
   if terms.cap is some(cap) { file.add(", \"price_cap\": {cap}") }
   if terms.penalty is some(penalty) { file.add(", \"trip_penalty\": {penalty}") }
+  if terms.adder is some(adder) { file.add(", \"scarcity_adder\": {adder}") }
   file + "}"
 }
 
@@ -132,13 +145,14 @@ fn model(interval: Int, demand: Demand, turns: [Turn], terms: Terms) -> Cleared 
 
   for_sale.sort()
   bought = for_sale.first_items(demand)
-  price = if bought.last() is some((dollars, _, _)) { "{dollars}.00" } else { "none" }
   (spare, largest) = (for_sale.size - bought.size, offers.max() else 0)
   is_secure = for_sale.size >= demand and offers.all(lost => for_sale.size - lost >= demand)
+  dollars = bought.last().map(dearest => terms.price(dearest.0, is_secure))
+  price = if dollars is some(amount) { "{amount}.00" } else { "none" }
   (level, reserve) = if is_secure { ("info", "ok") } else { ("warn", "short") }
   Cleared {
     outputs: List.filled_by(units.size, index => bought.count(megawatt => megawatt.2 == index)),
-    dollars: bought.last()?.0 else 0,
+    dollars: dollars else 0,
     price,
     summary: "{level}: cleared interval={interval} demand_mw={demand} "
       + "shortfall_mw={demand - bought.size} price={price} spare_mw={spare} "
@@ -160,7 +174,8 @@ fn benchmark(index: Int, demand: Demand, terms: Terms) -> Int {
 
   for_sale.sort()
   bought = for_sale.first_items(demand)
-  (price, _) = bought.last() else return 0
+  (dearest, _) = bought.last() else return 0
+  price = terms.price(dearest, is_secure: units.all(((_, lost)) => for_sale.size - lost >= demand))
   bought.sum(((cost, number)) => if number == units[index].0 { price - cost } else { 0 })
 }
 
@@ -260,7 +275,7 @@ test "a game and its replay match a plain model" (demands: [Demand; 3], turns: [
   check_game(demands, turns)
 }
 
-test "a game with a cap, a penalty or costs, and its score, match a plain model" (
+test "a game with a cap, a penalty, an adder or costs, and its score, match a plain model" (
   demands: [Demand; 3],
   turns: [[Turn; 3]; 3],
   terms: Terms,

@@ -47,3 +47,9 @@ sum=9223372036854775807000000000000.00
 "$PROGRAM" score long.jsonl --unit 1 > statement.csv
 test "$(wc -l < statement.csv)" -eq 100002
 test "$(tail -n 1 statement.csv)" = "total,,,100000000000000,$sum,0.00,0.00,$sum,0.00,$sum"
+
+# The same, with the highest adder too, which can't raise that price any further. It does raise
+# the benchmark's, from 0.00 to the same price.
+sed "1s/\"units\"/\"scarcity_adder\": $price, &/" long.jsonl > scarce.jsonl
+"$PROGRAM" score scarce.jsonl --unit 1 > scarce.csv
+test "$(tail -n 1 scarce.csv)" = "total,,,100000000000000,$sum,0.00,0.00,$sum,$sum,0.00"
