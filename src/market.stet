@@ -2,7 +2,7 @@
 // replay can't come to different results.
 import ./bidding { Event, Standing, Window }
 import ./dispatch { Block, Dispatch, Price, Unit, UnitNumber, offered_below, offered_up_to }
-import ./game { Game, Interval, Player }
+import ./game { Game, Interval }
 import ./protocol { Forecast, Instruction }
 
 pub data LateBid { unit: UnitNumber, for_interval: Interval, after_ms: Int }
@@ -68,6 +68,14 @@ pub fn clear(game: Game, forecast: Forecast, events: [Event]) -> Outcome {
     )
   }
 
+  // The dispatch follows from those standings and the demand, and from nothing else.
+  claim result.dispatch == dispatch.dispatch(
+    result.standings.map(((number, standing)) => unit_of(number, standing)),
+    forecast.demand,
+  )
+
+  claim result.instructions.map(instruction => instruction.mw) == result.dispatch.outputs
+
   // Every unit is told the same price, and the reason for its own trip.
   claim every i, instruction in result.instructions {
     instruction.clearing_price == result.clearing_price
@@ -79,7 +87,6 @@ pub fn clear(game: Game, forecast: Forecast, events: [Event]) -> Outcome {
   spec offered = range_list(0, game.units.size).sum(i => result.offered_by(i))
   claim served == min(forecast.demand, offered)
   claim (result.dispatch.marginal_price is none) == (served == 0)
-  claim is_priced(game, result.dispatch, result.clearing_price)
 
   // A unit sells all that it offered below the marginal price, and nothing that it offered above
   // it.
@@ -108,6 +115,15 @@ pub fn clear(game: Game, forecast: Forecast, events: [Event]) -> Outcome {
     any i, instruction in result.instructions {
       instruction.mw > offered_below(result.blocks(i), price)
     }
+  }
+
+  // The clearing price is the marginal one, plus the adder if the reserve is short.
+  claim is_priced(game, result.dispatch, result.clearing_price)
+
+  // No unit is paid less than it asked, and the price never rises by more than the adder.
+  claim if result.dispatch.marginal_price is some(marginal) {
+    result.clearing_price is some(price)
+      and 0 <= price.units - marginal.units <= (game.scarcity_adder else 0).units
   }
 
   // No accepted block or clearing price is above the cap.
@@ -144,7 +160,7 @@ pub fn clear(game: Game, forecast: Forecast, events: [Event]) -> Outcome {
   var standings = List<(UnitNumber, Standing)>(), units = List<Unit>()
   for player in game.units {
     standing = bidding.standing(window, player, events)
-    units.push(unit_of(player, standing))
+    units.push(unit_of(player.number, standing))
     standings.push((player.number, standing))
   }
 
@@ -177,12 +193,38 @@ pub fn clear(game: Game, forecast: Forecast, events: [Event]) -> Outcome {
   outcome
 }
 
+// For the same events, the adder changes no bid, trip, dispatch or reserve. Where the reserve is
+// enough, or the adder is 0, it changes nothing at all.
+pub proof fn adder_changes_only_the_price(game: Game, forecast: Forecast, events: [Event]) {
+  spec plain = Game { ..game, scarcity_adder: none }
+  claim if clear(game, forecast, events) returns outcome {
+    if clear(plain, forecast, events) returns without {
+      outcome.standings == without.standings
+        and outcome.dispatch == without.dispatch
+        and every i, instruction in outcome.instructions {
+          Instruction { ..instruction, clearing_price: without.clearing_price }
+            == without.instructions[i]
+        }
+    }
+  }
+
+  claim if clear(game, forecast, events) returns outcome {
+    if clear(plain, forecast, events) returns without {
+      if not outcome.dispatch.is_short_of_reserve() or (game.scarcity_adder else 0) == 0 {
+        outcome.clearing_price == without.clearing_price
+          and outcome.instructions == without.instructions
+      }
+    }
+  }
+}
+
 const highest_price = Price.units(Int.max_value())
 
 // Returns the clearing price. The adder takes it no higher than a block could have been bid, which
 // is the cap, or else the highest price that can be recorded.
 pub fn price_of(game: Game, plan: Dispatch) -> Price? {
   claim is_priced(game, plan, result)
+  claim never panics  // However high an agent bids, it can't stop the game here.
 
   marginal = try plan.marginal_price
   if not plan.is_short_of_reserve() { return marginal }
@@ -191,8 +233,8 @@ pub fn price_of(game: Game, plan: Dispatch) -> Price? {
   min(raised, ceiling)
 }
 
-fn unit_of(player: Player, standing: Standing) -> Unit {
-  Unit { number: player.number, bid: if standing is :bid(bid) { bid.blocks } else { none } }
+fn unit_of(number: UnitNumber, standing: Standing) -> Unit {
+  Unit { number, bid: if standing is :bid(bid) { bid.blocks } else { none } }
 }
 
 fn late_bids(window: Window, events: [Event]) -> List<LateBid> {

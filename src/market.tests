@@ -1,3 +1,5 @@
+import ./game { Player }
+
 const three_units = Game {
   bid_window_ms: 500,
   demand_mw: [150, 150],

@@ -58,9 +58,13 @@ pub fn settle(game: Game, outcome: Outcome) -> List<Account> {
   // If the units were dispatched on their costs, only a penalty sets one apart from its benchmark.
   spec outputs = outcome.instructions.map(instruction => instruction.mw)
   spec price = outcome.dispatch.marginal_price
-  claim if is_at_cost(game.units, outcome.forecast.demand, outputs, price) {
+  claim if is_at_cost(game.units, outcome.forecast.demand, outputs, price)
+      and outcome.dispatch.is_short_of_reserve()
+        == is_short_at_cost(game.units, outcome.forecast.demand) {
     every i, account in result {
-      if outcome.instructions[i].clearing_price == price { account.gain() == -account.penalty }
+      if market.is_priced(game, outcome.dispatch, outcome.instructions[i].clearing_price) {
+        account.gain() == -account.penalty
+      }
     }
   }
 
@@ -69,6 +73,7 @@ pub fn settle(game: Game, outcome: Outcome) -> List<Account> {
   prove every i, player in game.units { dispatch.offered(at_cost[i]) == player.capacity_mw }
   prove at_cost.sum(unit => dispatch.offered(unit)) == game.units.sum(player => player.capacity_mw)
   prove is_at_cost(game.units, outcome.forecast.demand, ideal.outputs, ideal.marginal_price)
+  prove ideal.is_short_of_reserve() == is_short_at_cost(game.units, outcome.forecast.demand)
   prove if is_at_cost(game.units, outcome.forecast.demand, outputs, price) {
     outputs == ideal.outputs and price == ideal.marginal_price
   } by {

@@ -23,6 +23,8 @@ pub proof fn revenues_add_up(game: Game, forecast: Forecast, events: [Event]) {
   if market.clear(game, forecast, events) returns outcome {
     if settle(game, outcome) returns accounts {
       price = (outcome.clearing_price else 0).units
+      prove accounts.sum(account => account.mwh) == forecast.demand - outcome.dispatch.shortfall
+      prove every account in accounts { account.revenue == price * account.mwh }
       sum_scaled(accounts, price, account => account.mwh, account => account.revenue)
     }
   }
@@ -44,6 +46,7 @@ pub proof fn bidding_costs_gains_nothing(game: Game, forecast: Forecast, events:
       prove range_list(0, game.units.size).sum(i => outcome.offered_by(i))
         == game.units.sum(player => player.capacity_mw)
       prove is_at_cost(game.units, forecast.demand, outputs, outcome.dispatch.marginal_price)
+      prove outcome.dispatch.is_short_of_reserve() == is_short_at_cost(game.units, forecast.demand)
     }
   }
 }
@@ -81,6 +84,12 @@ spec fn is_at_cost(players: [Player], demand: Int, outputs: [Int], marginal_pric
     and (every output in outputs { output >= 0 })
     and (marginal_price is none) == (outputs.sum() == 0)
     and if marginal_price is some(price) { is_sold_at(players, outputs, price) }
+}
+
+// Whether the reserve is short when every unit offers its whole capacity.
+spec fn is_short_at_cost(players: [Player], demand: Int) -> Bool {
+  total = players.sum(player => player.capacity_mw)
+  total < demand or any lost in players { total - lost.capacity_mw < demand }
 }
 
 spec fn is_sold_at(players: [Player], outputs: [Int], price: Price) -> Bool {
