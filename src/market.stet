@@ -168,6 +168,16 @@ pub fn clear(game: Game, forecast: Forecast, events: [Event]) -> Outcome {
   prove every i, player in game.units { dispatch.offered(units[i]) <= player.capacity_mw }
 
   plan = dispatch.dispatch(units, forecast.demand)
+
+  // A bid above the cap is garbled too, so stopping at the cap never lowers a price.
+  prove every unit in units {
+    if game.price_cap is some(cap) and unit.bid is some(blocks) {
+      every block in blocks { block.price <= cap }
+    }
+  }
+
+  prove if game.price_cap is some(cap) and plan.marginal_price is some(price) { price <= cap }
+
   clearing_price = price_of(game, plan)
   instructions = List.filled_by(units.size, i => Instruction {
     interval: forecast.interval,

@@ -23,6 +23,8 @@ pub proof fn revenues_add_up(game: Game, forecast: Forecast, events: [Event]) {
   if market.clear(game, forecast, events) returns outcome {
     if settle(game, outcome) returns accounts {
       price = (outcome.clearing_price else 0).units
+
+      // The megawatts add up to those served, and each is paid the same price.
       prove accounts.sum(account => account.mwh) == forecast.demand - outcome.dispatch.shortfall
       prove every account in accounts { account.revenue == price * account.mwh }
       sum_scaled(accounts, price, account => account.mwh, account => account.revenue)
