@@ -23,12 +23,13 @@ run in the current folder. **Agents run with your rights,** so they could read e
 change the recording, or kill a rival or the coordinator. If that matters, begin each command with a
 sandbox of your choice.
 
-Three more fields are optional. Their amounts must come to whole cents.
+Four more fields are optional. Their amounts must come to whole cents.
 
 | Field | Example | Rule |
 |-|-|-|
 | `price_cap` | `300` | The highest price that may be bid. It isn't negative. |
 | `trip_penalty` | `250.50` | What each trip costs a team. It isn't negative, and defaults to 0. |
+| `scarcity_adder` | `25.50` | What's added to [the price](#the-price) when the reserve is short. It isn't negative, and defaults to 0. |
 | each unit's `cost` | `[{"mw": 90, "price": 28}, {"mw": 60, "price": 42.5}]` | What its output costs, in blocks that add up to exactly its capacity, in any order. A price may be negative, but not above the cap. |
 
 Either every unit has a `cost` or none does, and then all capacity costs 0.00. An agent is told only
@@ -70,6 +71,19 @@ there's any shortfall. A replay logs an older recording by this rule too.
 
 `trip` and `late` are warnings, and so is `cleared` if the reserve is short.
 
+## The price
+The *marginal price* is that of the dearest block in use. If the reserve is `ok`, it's the clearing
+price. If the reserve is `short`, with a shortfall or without, the game's `scarcity_adder` is added
+to it. With an adder of 25.50, a block at 42.00 gives 67.50, and one at -5.00 gives 20.50. If
+nothing is dispatched, the price is `none`.
+
+**The adder stops at the cap.** With a cap of 300, that adder takes a block at 290.00 only to 300.00.
+
+The clearing price is the one in the `cleared` line, the agents' instructions and the recording, and
+the one that `score` shows and pays. The `block` lines show the prices that were bid. The adder
+changes nobody's megawatts, so a block that was bid below the clearing price may still go unused.
+Agents aren't told the adder.
+
 ## The score
 `score RECORDING` works the game out again as a replay does, and prints only a table of
 comma-separated values. This is the demo's:
@@ -96,6 +110,10 @@ Each row adds up a unit's intervals, which count as one hour each. Money is exac
 Teams are ranked by gain, since a cheap plant makes a profit whoever plays it. Equal gains share a
 rank, as in 1, 2, 2, 4, with the lower unit number listed first. A team's gain depends on its rivals
 too: when one of them trips or withholds, the price may rise for everyone.
+
+The benchmark's price has the scarcity adder if the reserve would be short even with every unit
+online and offering its whole capacity. So teams gain from the scarcity that trips and withholding
+cause, and not from a demand that's high whatever they do.
 
 `score RECORDING --unit 2` instead prints that team's statement, with a row for each interval and
 then the totals. The status is `online`, `silent`, `garbled` or `crashed`, and the price may be
@@ -158,9 +176,13 @@ where an instruction is handed on for sending, or a result for recording, loggin
 **Instructions,** from those blocks and the game file's capacities
 - They add up to the demand exactly, or the shortfall is just the part that nobody offered.
 - A tripped unit gets zero, and no unit gets more than its capacity.
-- A unit sells all that it offered below the clearing price, and nothing that it offered above it.
+- A unit sells all that it offered below the marginal price, and nothing that it offered above it.
   It sells at that price only if every lower unit number has sold all that it offered there.
-- Every unit's instruction has the same price, which is that of the dearest block in use.
+- Every unit's instruction has the same price. It's that of the dearest block in use, plus the adder
+  if the reserve is short, up to the cap, or with no cap up to the highest price that can be bid. So
+  no unit is paid less than it asked.
+- For the same bids, the adder changes no unit's megawatts, no trip and no reserve. If the reserve
+  is `ok`, or the adder is 0, the price and the instructions are just those without it.
 - No accepted block or clearing price is above the cap.
 - The reserve is `ok` exactly when the offers meet the demand, and still would without those of any
   one online unit. The spare megawatts and the largest unit are as "The log" defines them.
@@ -182,8 +204,8 @@ where an instruction is handed on for sending, or a result for recording, loggin
 - A unit's revenue is its dispatch times the clearing price. The revenues add up to that price times
   the megawatts served, to the cent, and a tripped unit earns nothing.
 - Its cost is that of its cheapest cost blocks, and it pays the penalty exactly when it has tripped.
-- If every team bids just its costs and none trips, every gain is 0.00, however the teams order or
-  split their blocks.
+- If every team bids just its costs and none trips, every gain is 0.00, whatever the adder, and
+  however the teams order or split their blocks.
 
 Given each team's total gain, it's also proved that every team is listed once, in order, with the
 right rank. No table is made unless the replay would exit with 0, and `score` starts no program.
