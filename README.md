@@ -163,8 +163,9 @@ An agent keeps running, reads lines from standard input and writes lines to stan
 - Exit when your input ends.
 
 ## What's proved
-The proofs start from the lines, times and exits that the coordinator saw in an interval. They stop
-where an instruction is handed on for sending, or a result for recording, logging or adding up.
+The proofs cover what the coordinator decides, given the game's settings and what it saw each agent
+do. Gathering those, and then sending, saving, printing and adding up the results, is only tested.
+So "handed on" below means passed to the code that sends, records or logs it.
 
 **Bids and trips**
 - A unit is online exactly when its own agent made one readable bid for that interval, in time and
@@ -178,9 +179,9 @@ where an instruction is handed on for sending, or a result for recording, loggin
 - A tripped unit gets zero, and no unit gets more than its capacity.
 - A unit sells all that it offered below the marginal price, and nothing that it offered above it.
   It sells at that price only if every lower unit number has sold all that it offered there.
-- Every unit's instruction has the same price. It's that of the dearest block in use, plus the adder
-  if the reserve is short, up to the cap, or with no cap up to the highest price that can be bid. So
-  no unit is paid less than it asked.
+- Every unit's instruction has the same price: that of the dearest block in use, plus the adder if
+  the reserve is short. The adder stops at the cap, or with no cap at the highest price that can be
+  bid. No unit is paid less than it asked.
 - For the same bids, the adder changes no unit's megawatts, no trip and no reserve. If the reserve
   is `ok`, or the adder is 0, the price and the instructions are just those without it.
 - No accepted block or clearing price is above the cap.
@@ -190,15 +191,17 @@ where an instruction is handed on for sending, or a result for recording, loggin
 **The game and its replay**
 - A game that reaches its end has played every interval once, in order, with that interval's demand.
   In each, every unit's own instruction was handed on once, and no other.
-- No instruction is handed on until the interval has been handed to the recording without an error,
-  and every unit's bid or trip to the log. Both are given just what was cleared.
-- The log so far has been flushed whenever the agents' clock is read, so none of it is left to be
-  written during their time.
+- Before any instruction is handed on, the interval has gone to the recording without an error, and
+  every unit's bid or trip has gone to the log. Both are given just what was cleared.
+- The log is flushed before the agents' time starts, so writing it takes none of their time.
 - A replay reports that an interval differs exactly when the instructions that it works out aren't
   the recorded ones in every part, including the price and the trip. That holds even if a later line
   is damaged.
 - A replay exits with 0 only if it read to the end of the file, reran and logged every interval in
   it, and found no difference. It starts no program.
+
+A replay shows only that a recording agrees with itself. An edit that still agrees with the recorded
+instructions goes unnoticed, and one to the costs or the penalty can change the score.
 
 **The score,** in each interval
 - A unit's revenue is its dispatch times the clearing price. The revenues add up to that price times
@@ -214,9 +217,12 @@ right rank. No table is made unless the replay would exit with 0, and `score` st
 and the costs keep to the rules above.
 
 **Only tested**
-- Starting, timing and stopping the agents, splitting their output into lines, and its limits. That
-  includes the rule that unfinished text never trips the next good bid.
-- Writing each forecast, instruction, cap and cost to the right process.
+- Reading the game's settings, and passing them unchanged to the game, the recording and the score.
+- Starting, timing and stopping the agents, and that one agent's flood doesn't make another late.
+- Splitting their output into lines, and its limits. That includes the rule that text left
+  unfinished at a deadline never trips the next good bid.
+- Crediting each line and exit to the right unit, and writing each forecast, instruction, cap and
+  cost to the right process.
 - Which of several faults is given as a trip's reason, and a trip's detail.
 - The log's text and levels, and its `late`, `stderr` and `block` lines.
 - Printing the message for an interval that differs.
