@@ -49,3 +49,43 @@ README.md or NOTES.md gives the rule behind each of these. Each was seen, and co
 - The demo's recording cut at every byte, doubled, reordered, piped in, and with CRLF or a
   byte-order mark. Recording onto a link or the game file. A closed or full log. SIGINT, SIGTERM
   and SIGHUP.
+
+## 2027-01-07, second review, at b82dc20
+No new bug. The code hasn't changed since the review above, and `"1e2"` is still refused.
+
+### For the owner to decide
+Each was seen, and could hurt a team. None breaks a rule in README.md or NOTES.md.
+1. **A team can trip a rival by keeping the processors busy.** With a window of 1,000 ms on four
+   cores, an agent that computes for 300 ms always bid in time. Once its rival started 32 busy
+   loops, it was `silent` in all three intervals and was fined 750.00, and the rival won. The log
+   shows nothing against the rival. README.md warns that agents can kill each other, but not that
+   they share the processors, which a team could overuse by accident.
+2. **One fault can be fined twice,** since a crash or a stray line counts where it's seen. With a
+   window of 500 ms, an agent that exited 600 ms after forecast 1 was `silent` in interval 1 and
+   `crashed` in interval 2, and paid two penalties. One that wrote `oops` at that moment paid two as
+   well. A late bid, or the same fault made at once, cost one. An agent holding 3 GB also tripped
+   twice when it raised an error 100 ms *before* the deadline, as its exit was seen after it.
+3. **A recording that's emptied in mid-game is lost without a warning.** After `: > game.jsonl` in
+   interval 2, the game played on and exited with 0. `replay` and `score` then said that line 1 is
+   damaged, so no interval can be scored. A blank line added in mid-game also made it damaged, with
+   exit 0 from the game. Removing or replacing the file does stop the game, with exit 1.
+4. **A late bid in the last interval leaves no trace.** An agent that bid 50 ms after the last
+   deadline got no `late` line, and its standard error from then wasn't logged. So in a dispute it
+   looks like an agent that never answered.
+
+### What was tried
+- Recordings made by four earlier versions of the program, replayed and scored by this one. The logs
+  differed only by the later rules on reserve and on a missing line feed.
+- 2,700 answers from real agents, with text split at random between writes and deadlines. Each
+  unit's status matched a separate model, and what it was told matched the recording. Also exactly
+  1,000 lines and 64 KiB, and one more of each.
+- Games of 8,760 intervals with 30 agents, in 4 MB of memory and scored in 0.2 s. A window of 10 ms
+  tripped prompt agents in a few intervals, about as often as the machine itself paused. One of 60 ms
+  tripped none in 4,000.
+- 12,000 restarts under a limit of 128 open files, with no leak. README.md's figures of 140 and 580
+  agents both fit.
+- Output that imitates the log, with quotes and terminal codes. A traceback or a stray line just
+  before an exit. Agents that ignore SIGTERM, hold a lock, stop their group or leave a daemon behind.
+- About 50 odd game files, with repeated or misspelled fields, fractions of a cent and the largest
+  numbers. Odd commands and paths, a game file from a pipe, closed standard streams, a log on a
+  terminal, stray signals, and the recording or its folder renamed in mid-game.
