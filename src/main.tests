@@ -209,6 +209,40 @@ test "the game stops at an interval that can't be recorded, and doesn't instruct
   })
 }
 
+const lone_game_json = `{"bid_window_ms": 1000, "demand_mw": [40, 45, 50], "units": [`
+  + `{"number": 1, "capacity_mw": 50, "command": ["coal"]}]}`
+
+// Changes the recording in place, as another program could while the game has it open.
+fn edit_recording(change: fn(edit List<u8>)) {
+  main_host().edit_disk(disk => {
+    edit contents = disk.files.get("r.jsonl") else panic("there's no recording")
+    change(edit contents)
+  })
+}
+
+test "the game stops if its recording is emptied, or gains a blank line" {
+  with_game(() => {
+    write_file("game.json", lone_game_json)
+    Exec.register("coal", Script { steps: [:read_to_end] })
+    (is_emptied, logged_lines) = each((true, 3), (false, 6))
+
+    live = start_command("run game.json --record r.jsonl")
+    _ = tasks.sleep(if is_emptied { 1500ms } else { 2500ms })
+    edit_recording(contents => if is_emptied { contents.clear() } else { contents.push('\n') })
+    expect live.wait_for_exit(5s) == 1
+    expect live.stderr().contains("r.jsonl")
+    expect live.stdout().lines()
+      == [
+        `warn: trip interval=1 unit=1 reason=silent detail="no bid within 1000 ms"`,
+        "info: dispatch interval=1 unit=1 mw=0",
+        "warn: cleared interval=1 demand_mw=40 shortfall_mw=40 price=none spare_mw=0 largest_unit_mw=0 reserve=short",
+        `warn: trip interval=2 unit=1 reason=silent detail="no bid within 1000 ms"`,
+        "info: dispatch interval=2 unit=1 mw=0",
+        "warn: cleared interval=2 demand_mw=45 shortfall_mw=45 price=none spare_mw=0 largest_unit_mw=0 reserve=short",
+      ][..logged_lines]
+  })
+}
+
 test "agents get one more bid window in which to exit" {
   with_game(() => {
     Exec.register_once("gas", Script { steps: [:sleep(1h)] })
