@@ -243,6 +243,38 @@ test "the game stops if its recording is emptied, or gains a blank line" {
   })
 }
 
+// Each sync takes 200 ms in the test below, so its last instruction goes out before 4 s.
+type MsInGame = Int where 0 <= it <= 4000
+type Resize = Int where -700 <= it <= 700 and it != 0
+
+test "once a recording's length is changed, no further interval is logged or instructed" (
+  after_ms: MsInGame,
+  resize: Resize,
+  padding: u8,
+) {
+  with_game(() => {
+    write_file("game.json", lone_game_json)
+    Exec.register("coal", Script { steps: [:read_to_end] })
+    scenarios.set_disk_fault(:slow(200ms), optional: true)
+
+    live = start_command("run game.json --record r.jsonl")
+    scenarios.wait_for(1s, () => not Exec.calls.is_empty())
+    _ = tasks.sleep(Duration.from_ms(after_ms))
+    logged = live.stdout()
+    edit_recording(contents => {
+      size = max(contents.size + resize, 0)
+      if resize < 0 { contents.truncate(size) } else { contents.grow_to(size, padding) }
+    })
+
+    // An interval that has been logged was recorded in time, so its instruction may still go out.
+    cleared = logged.count(" cleared ")
+    is_over = cleared == 3
+    expect live.wait_for_exit(10s) == (if is_over { 0 } else { 1 })
+    expect is_over or live.stderr().contains("r.jsonl")
+    expect live.stdout() == logged and Exec.stdin_of(0).count("dispatch") == cleared
+  })
+}
+
 test "agents get one more bid window in which to exit" {
   with_game(() => {
     Exec.register_once("gas", Script { steps: [:sleep(1h)] })
