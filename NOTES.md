@@ -24,6 +24,8 @@
 11. For the same bids, the scarcity adder never changes any unit's megawatts, any trip or the
     reserve.
 12. An interval whose reserve is `ok` has the price that it would have without the adder.
+13. No instruction goes out for an interval that was added to a recording which had been shortened
+    or lengthened.
 
 ## Other rules
 - The clearing price is that of the dearest block in use, plus the scarcity adder if the reserve is
@@ -71,6 +73,8 @@
   before the instructions go out. That costs the agents none of their time.
 - An interval is recorded just before its instructions go out. So if a game stops at that moment,
   its replay has one interval that the agents were never told about.
+- The recording's length is checked just before and just after each interval is added. So a change
+  that's made after the last interval has been recorded isn't noticed.
 - The game stops if its recording can't be written. If only the log can't be, as on a full disk, the
   game goes on and exits with 101, and a replay prints the log. But closing the log's pipe, as
   `| head` does, ends the game with 141.

@@ -17,6 +17,10 @@ told. The recording has to be a new file. `replay` starts no agent. It works the
 the recorded outputs, prints the same log, and reports any interval whose recorded instructions
 don't follow from them.
 
+Leave the recording alone while the game runs. If it has been removed, replaced, shortened or
+lengthened when an interval is to be recorded, the game stops with exit 1. That interval isn't
+logged, and its instructions don't go out. An edit that keeps the length isn't noticed.
+
 A game file such as [demo/game.json](demo/game.json) gives `bid_window_ms`, the `demand_mw` of each
 interval, and the `units`, each with a `number`, a `capacity_mw` and its agent's `command`. Commands
 run in the current folder. **Agents run with your rights,** so they could read each other's files,
@@ -228,6 +232,7 @@ and the costs keep to the rules above.
 - Printing the message for an interval that differs.
 - The benchmark's own amount, the subtractions that give profit and gain, adding up the intervals
   and the teams, and the text of the tables.
+- That the game stops if its recording's length has been changed.
 - That a recording survives a crash and reads back as it was written, so that a replay matches its
   game.
 - The other exit codes, and that no agent's output or exit can make the coordinator crash or hang.

@@ -7,7 +7,7 @@ import ./protocol { Forecast }
 import ./recording { Recorder, Round }
 import ./report { Report }
 
-pub fn play(game: Game, recorder: Recorder) {
+pub fn play(game: Game, edit recorder: Recorder) {
   // Every interval is played, once, with its own demand.
   claim before play_interval(played, forecast, _) {
     played == game
@@ -24,11 +24,11 @@ pub fn play(game: Game, recorder: Recorder) {
   claim never uses Report except [report.declare]
 
   for index, demand in game.demand_mw {
-    play_interval(game, Forecast { interval: index + 1, demand }, recorder)
+    play_interval(game, Forecast { interval: index + 1, demand }, edit recorder)
   }
 }
 
-fn play_interval(game: Game, forecast: Forecast, recorder: Recorder) {
+fn play_interval(game: Game, forecast: Forecast, edit recorder: Recorder) {
   // No instruction goes out until every unit's bid or trip has been declared.
   claim before Agents.instruct(_) {
     every player in game.units {

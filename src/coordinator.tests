@@ -57,7 +57,8 @@ fn game_with(conducts: [Conduct]) -> Game {
 test "every agent's bid or trip comes before any instruction" (conducts: [Conduct; 3]) {
   three_units = game_with(conducts)
   with Agents = AgentProcesses.new(three_units.units, price_cap: none) {
-    play(three_units, Recorder.create("game.jsonl", three_units))
+    var recorder = Recorder.create("game.jsonl", three_units)
+    play(three_units, edit recorder)
 
     expect Agents.instruct.calls.size == 6
     expect before Agents.instruct(instruction) {
@@ -79,7 +80,8 @@ test "a trip lasts for one interval, and the other units make up for it" (conduc
 
   three_units = game_with(conducts)
   with Agents = AgentProcesses.new(three_units.units, price_cap: none) {
-    play(three_units, Recorder.create("game.jsonl", three_units))
+    var recorder = Recorder.create("game.jsonl", three_units)
+    play(three_units, edit recorder)
 
     sent = Agents.instruct.calls.map(call => call.args.instruction)
     expect sent.map(instruction => "{instruction.mw} {instruction.trip?.name else "online"}")
@@ -90,8 +92,8 @@ test "a trip lasts for one interval, and the other units make up for it" (conduc
 test "an interval that's interrupted isn't cleared on the bids so far" {
   two_units = game_with([:prompt, :slow])
   with Agents = AgentProcesses.new(two_units.units, price_cap: none) {
-    recorder = Recorder.create("game.jsonl", two_units)
-    expect tasks.limit_waits(200ms, () => play(two_units, recorder)) fails error.Error { .. }
+    var recorder = Recorder.create("game.jsonl", two_units)
+    expect tasks.limit_waits(200ms, () => play(two_units, edit recorder)) fails error.Error { .. }
     expect Report.result never called
     expect Agents.instruct never called
   }

@@ -58,13 +58,13 @@ fn run_game(game_file: Path, recording_file: Path) -> u8 {
     }
   }
 
-  recorder = Recorder.create(recording_file, rules) catch e {
+  var recorder = Recorder.create(recording_file, rules) catch e {
     return io.report(2, "coordinator: {e}")
   }
 
   var processes = AgentProcesses.new(rules.units, rules.price_cap)
   with Agents = edit processes {
-    coordinator.play(rules, recorder) catch e { return io.report(1, "coordinator: {e}") }
+    coordinator.play(rules, edit recorder) catch e { return io.report(1, "coordinator: {e}") }
   }
 
   processes.finish(grace: Duration.from_ms(rules.bid_window_ms))
