@@ -4,9 +4,13 @@ import ./main
 
 // Runs a command on a machine where r.jsonl has these lines.
 pub fn run_on(lines: [Text], command: Str) -> CommandResult {
+  run_on_file(lines.map(line => "{line}\n").join(""), command)
+}
+
+pub fn run_on_file(contents: [u8], command: Str) -> CommandResult {
   var result = CommandResult {}
   scenarios.run(main.main, autostart: false, () => {
-    write_file("r.jsonl", lines.map(line => "{line}\n").join(""))
+    write_file("r.jsonl", contents)
     result = run_command(command)
   })
 
