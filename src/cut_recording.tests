@@ -1,5 +1,7 @@
 // These tests replay and score recordings that end in mid-line, as after a full disk.
-import server/scenarios { CommandResult }
+import exec { Script }
+import server/scenarios { CommandResult, read_file, run_command, write_file }
+import ./main
 import ./recordings { round, run_on_file }
 
 with scenarios
@@ -56,4 +58,103 @@ test "a game that was cut off in mid-line is replayed as far as its whole interv
       """,
     stderr: notices,
   }
+}
+
+// Plays a game of two intervals, whose agent writes `chatter` to both streams in the second, and
+// passes on its recording.
+fn with_recording(chatter: Str, scene: fn(Str)) {
+  scenarios.run(main.main, autostart: false, () => {
+    write_file(
+      "game.json",
+      `{"bid_window_ms": 500, "demand_mw": [40, 45], "trip_penalty": 7, "units": [`
+        + `{"number": 1, "capacity_mw": 50, "command": ["coal"]}]}`,
+    )
+    Exec.register("coal", Script {
+      steps: [
+        :stdout("bid 1 50@-2.5\n"),
+        :read_until("forecast 2"),
+        :stderr(chatter),
+        :stdout(chatter),
+        :read_to_end,
+      ],
+    })
+
+    expect run_command("run game.json --record r.jsonl").exit_code == 0
+    scene(read_file("r.jsonl") else panic("there's no recording"))
+  })
+}
+
+// Compares the first `size` bytes of a recording with just the whole lines among them.
+fn check_cut(recorded: Str, size: Int) {
+  var whole = ""
+  for line in recorded.lines() {
+    if whole.size + line.size > size { break }
+    whole.add("{line}\n")
+  }
+
+  notice = if whole.size < size {
+    "coordinator: line {whole.lines().size + 1} was cut short, and is ignored\n"
+  } else {
+    ""
+  }
+
+  write_file("whole.jsonl", whole)
+  write_file("cut.jsonl", recorded.bytes[..size])
+  for command in ["replay", "score"] {
+    expected = run_command("{command} whole.jsonl")
+    expect run_command("{command} cut.jsonl")
+      == CommandResult { stdout: expected.stdout, stderr: notice + expected.stderr }
+  }
+
+  expect scenarios.read_file_bytes("cut.jsonl") == recorded.bytes[..size]
+}
+
+test "a recording that's cut at any byte after its first line counts as its whole intervals" {
+  // Some cuts fall inside a character or an escape, and some just after a brace in a string.
+  with_recording("é € 😀 \"}]}\\ \u{1}\n", recorded => {
+    for size in recorded.lines()[0].size..=recorded.size { check_cut(recorded, size) }
+  })
+}
+
+test "a cut recording counts as its whole intervals, whatever an agent wrote" (
+  chatter: Text,
+  lost_bytes: u16,
+) {
+  with_recording(chatter, recorded => {
+    after_first_line = recorded.size - recorded.lines()[0].size
+    check_cut(recorded, recorded.size - Int(lost_bytes) % (after_first_line + 1))
+  })
+}
+
+test "any other bad line is damage" {
+  two = two_of_three_intervals()
+  third = round(3, "35.0", [(1, "100@25", 100, "online"), (2, "100@35", 20, "online")])
+  (contents, line) = each<(Text, Int)>(
+    (header[..header.size - 1], 1),
+    ("{two}{part_of_third}\n", 4),
+    ("{two}\n{part_of_third}", 4),
+    ("{two}{part_of_third}\n{third}", 4),
+
+    // These last lines have no line feed, but are JSON.
+    (two + "3", 4),
+    (two + `{"interval": 3}`, 4),
+    (two + third.replace(`"events"`, `"interval": 3, "events"`), 4),
+    (two + third.replace(`"interval": 3`, `"interval": 2`), 4),
+    (two + "[".repeat(20_000) + "]".repeat(20_000), 4),
+
+    // No interval is due after the final one.
+    ("{two}{third}\n{part_of_third}", 5),
+    ("{two}{third}\n ", 5),
+  )
+  result = run_on_file(contents, "score r.jsonl")
+  expect result.exit_code == 1 and result.stdout == ""
+  expect result.stderr.starts_with("coordinator: r.jsonl: line {line} is damaged")
+  expect result == CommandResult { ..run_on_file(contents, "replay r.jsonl"), stdout: "" }
+}
+
+test "a cut line doesn't excuse an interval that differs" {
+  contents = two_of_three_intervals().replace(`"mw": 80`, `"mw": 79`) + part_of_third
+  differs = "coordinator: interval 2: the recorded instructions differ from the replay's\n"
+  expect run_on_file(contents, "score r.jsonl")
+    == CommandResult { exit_code: 1, stderr: differs + notices }
 }
