@@ -26,6 +26,8 @@
 12. An interval whose reserve is `ok` has the price that it would have without the adder.
 13. No instruction goes out for an interval that was added to a recording which had been shortened
     or lengthened.
+14. A game's recording, cut at any byte after its first line, replays and scores just as its whole
+    intervals alone would.
 
 ## Other rules
 - The clearing price is that of the dearest block in use, plus the scarcity adder if the reserve is
@@ -78,6 +80,8 @@
 - The game stops if its recording can't be written. If only the log can't be, as on a full disk, the
   game goes on and exits with 101, and a replay prints the log. But closing the log's pipe, as
   `| head` does, ends the game with 141.
+- A last line is taken as cut short whatever it holds, even spaces alone, if it has no line feed,
+  isn't JSON and an interval was due. JSON that repeats a name is still JSON, so that's damage.
 - `score` checks the recording before it looks for `--unit`. So a damaged recording gives exit 1,
   even for a unit that isn't in the game.
 - A recording with no intervals is scored as all zeros, with every unit ranked 1.

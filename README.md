@@ -49,8 +49,14 @@ its own costs, but the game file and the recording hold everyone's.
 
 The exit code is 0 for a game that was played to its end, whatever tripped. It's 1 if the recording
 fails midway, is damaged or disagrees with its replay, and 2 for a wrong argument or unusable file.
-It's 101 if the log couldn't be written, and 141 if its pipe was closed. A recording that ends after
-a whole interval is replayed as far as it goes, with a notice, and doesn't count as damaged.
+It's 101 if the log couldn't be written, and 141 if its pipe was closed.
+
+A recording that ends early is replayed as far as its whole intervals go, with a notice such as
+`only 5 of 6 intervals were recorded`, and doesn't count as damaged. If it ends partway through an
+interval's line, as after a full disk, that line is ignored, since nobody was told its result, and
+standard error also says `line 7 was cut short, and is ignored`. The file is left as it is. That only
+goes for a last line that has no line feed and isn't valid JSON. A whole line that lacks just its
+line feed counts. A cut first line, any other bad line, or text after the final interval is damage.
 
 ## The log
 Each line has a level, a kind and `name=value` fields, as in:
@@ -130,8 +136,8 @@ then the totals. The status is `online`, `silent`, `garbled` or `crashed`, and t
     total,,,550,27960.00,16800.00,250.50,10909.50,4230.00,6679.50
 
 A recording that's unusable, damaged or disagrees with its replay gets no table, only the replay's
-messages and exit code. One that ends after a whole interval is scored that far, benchmark included,
-with the replay's notice and exit 0. Older recordings can be scored too, with no costs or penalty.
+messages and exit code. One that ends early is scored on its whole intervals, benchmark included,
+with the replay's notices and exit 0. Older recordings can be scored too, with no costs or penalty.
 
 ## Writing an agent
 An agent keeps running, reads lines from standard input and writes lines to standard output.
@@ -202,7 +208,8 @@ So "handed on" below means passed to the code that sends, records or logs it.
   the recorded ones in every part, including the price and the trip. That holds even if a later line
   is damaged.
 - A replay exits with 0 only if it read to the end of the file, reran and logged every interval in
-  it, and found no difference. It starts no program.
+  it, and found no difference. It may ignore one line, the last, and only where an interval was due.
+  Telling whether that line was cut short is only tested. It starts no program.
 
 A replay shows only that a recording agrees with itself. An edit that still agrees with the recorded
 instructions goes unnoticed, and one to the costs or the penalty can change the score.
@@ -233,6 +240,8 @@ and the costs keep to the rules above.
 - The benchmark's own amount, the subtractions that give profit and gain, adding up the intervals
   and the teams, and the text of the tables.
 - That the game stops if its recording's length has been changed.
+- That a recording that's cut at any byte after its first line replays and scores as its whole
+  intervals do.
 - That a recording survives a crash and reads back as it was written, so that a replay matches its
   game.
 - The other exit codes, and that no agent's output or exit can make the coordinator crash or hang.

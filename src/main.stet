@@ -95,6 +95,10 @@ fn run_replay(recording_file: Path) -> u8 {
     }
   }
 
+  if findings.cut_line is some(line) {
+    Log.line("coordinator: line {line} was cut short, and is ignored")
+  }
+
   (recorded, planned) = (findings.recorded_intervals, findings.planned_intervals)
   if recorded < planned {
     Log.line("coordinator: only {recorded} of {planned} intervals were recorded")

@@ -486,8 +486,8 @@ test "a recording that's cut short is replayed as far as it goes" {
     }
 
     torn = replay_of(recorded[..recorded.size - 5])
-    expect torn.exit_code == 1 and torn.stdout == first_interval
-    expect torn.stderr.contains("line 3 is damaged")
+    expect torn.exit_code == 0 and torn.stdout == first_interval
+    expect torn.stderr.contains("line 3 was cut short")
   })
 }
 

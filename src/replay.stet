@@ -11,6 +11,7 @@ pub data Findings {
   recorded_intervals: Int,
   planned_intervals: Int,
   mismatches: List<Interval>,  // those whose recorded instructions don't follow from their events
+  cut_line: Int? = none,       // the number of a last line that was cut short, and so is ignored
 }
 
 pub data Damaged { line: Int, why: LogLine }
@@ -24,8 +25,14 @@ pub Damaged is Shown {
 pub fn replay(path: Path) -> Findings {
   // It reads to the end of the file, and reruns every interval as read, in the header's game.
   claim if succeeds {
+    ignored = if result.cut_line is none { 0 } else { 1 }
     last io.Reader.read_until returned none
-      and io.Reader.read_until.calls.size == rerun.calls.size + 2
+      and io.Reader.read_until.calls.size == rerun.calls.size + ignored + 2
+  }
+
+  // Only the line after those intervals can be ignored, and only if another interval was due.
+  claim if succeeds and result.cut_line is some(line) {
+    line == result.recorded_intervals + 2 and result.recorded_intervals < result.planned_intervals
   }
 
   claim before rerun(game, round) {
@@ -51,16 +58,32 @@ pub fn replay(path: Path) -> Findings {
     mismatches: [],
   }
 
-  while input.read_until('\n') is some(line) {
+  loop {
     invariant every interval in findings.mismatches { interval <= findings.recorded_intervals }
     invariant every rerun(_, earlier) returned agrees {
       earlier.interval <= findings.recorded_intervals
         and findings.mismatches.has(earlier.interval) == not agrees
     }
 
+    start = input.position()
+    line = input.read_until('\n') else break
+    has_line_feed = input.position() - start > line.size
     interval = findings.recorded_intervals + 1
+    is_due = interval <= game.demand_mw.size
+
+    // Nobody was told the result of an interval whose line wasn't finished.
+    if is_due and not has_line_feed and has_syntax_error(line) {
+      // At a terminal, more can follow the end of the input.
+      if input.read_until('\n') is not none {
+        fail Damaged { line: interval + 1, why: "it's cut short, but isn't the last" }
+      }
+
+      findings.cut_line = interval + 1
+      break
+    }
+
     round = decode<Round>(line, interval + 1)
-    if round.interval != interval or interval > game.demand_mw.size {
+    if round.interval != interval or not is_due {
       fail Damaged { line: interval + 1, why: "interval {round.interval} doesn't belong there" }
     }
 
@@ -102,6 +125,13 @@ fn rerun(game: Game, round: Round) -> Bool {
 
 fn report_mismatch(interval: Interval) {
   Log.line("coordinator: interval {interval}: the recorded instructions differ from the replay's")
+}
+
+// A repeated name or deep nesting is still JSON, though `decode` refuses it.
+fn has_syntax_error(text: [u8]) -> Bool {
+  options = json.Options { allow_duplicates: true, keep_deeper_raw: true }
+  _ = json.parse_with(text, options) catch e { return e.cause is :not_json }
+  false
 }
 
 fn decode<T: Json + Owned>(text: [u8], line: Int) -> T {
