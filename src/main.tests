@@ -84,6 +84,21 @@ test "a game file that can't be used starts no agent" {
   })
 }
 
+fn game_with_window(window_ms: Int) -> Text {
+  "\{\"bid_window_ms\": {window_ms}, "
+    + `"demand_mw": [5], "units": [{"number": 1, "capacity_mw": 10, "command": ["true"]}]}`
+}
+
+test "a game with a huge bid window is refused" {
+  with_game(() => {
+    write_file("game.json", game_with_window(9_223_372_036_855))
+    Exec.register("true", Script { steps: [] })
+    result = run_command("run game.json --record r.jsonl")
+    expect result.exit_code == 2 and result.stdout == "" and result.stderr.contains("bid_window_ms")
+    expect read_file("r.jsonl") is none
+  })
+}
+
 test "a game whose costs don't add up is refused" {
   with_game(() => {
     write_file(
