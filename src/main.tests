@@ -99,6 +99,31 @@ test "a game with a huge bid window is refused" {
   })
 }
 
+// A window from 1 to 1,000,000,000 ms is played in full. Any other is refused in a game file, and
+// is damage in a recording.
+fn check_window(window_ms: Int) {
+  with_game(() => {
+    write_file("game.json", game_with_window(window_ms))
+    Exec.register("true", Script { steps: [] })
+    live = start_command("run game.json --record r.jsonl")
+    replayed = replay_of("\{\"game\": {game_with_window(window_ms)}}\n")
+    if 1 <= window_ms <= 1_000_000_000 {
+      expect live.wait_for_exit(Duration.from_ms(window_ms) + 1s) == 0
+      expect live.stdout().contains("cleared interval=1 ") and replayed.exit_code == 0
+    } else {
+      expect live.wait_for_exit(1s) == 2 and live.stderr().contains("bid_window_ms")
+      expect read_file("r.jsonl") is none and Exec.calls.is_empty()
+      expect replayed.exit_code == 1 and replayed.stderr.contains("line 1 is damaged")
+    }
+  })
+}
+
+test "any bid window is either played or refused" (window_ms: Int) { check_window(window_ms) }
+
+test "the limits on the bid window are exact" {
+  check_window(each(0, 1, 1_000_000_000, 1_000_000_001, Int.max_value()))
+}
+
 test "a game whose costs don't add up is refused" {
   with_game(() => {
     write_file(
