@@ -28,6 +28,7 @@
     or lengthened.
 14. A game's recording, cut at any byte after its first line, replays and scores just as its whole
     intervals alone would.
+15. No bid window makes the coordinator crash.
 
 ## Other rules
 - The clearing price is that of the dearest block in use, plus the scarcity adder if the reserve is

@@ -27,6 +27,9 @@ run in the current folder. **Agents run with your rights,** so they could read e
 change the recording, or kill a rival or the coordinator. If that matters, begin each command with a
 sandbox of your choice.
 
+The bid window is from 1 to 1,000,000,000 ms. A game file with any other is refused, and a recording
+with one counts as damaged.
+
 Four more fields are optional. Their amounts must come to whole cents.
 
 | Field | Example | Rule |
@@ -224,8 +227,8 @@ instructions goes unnoticed, and one to the costs or the penalty can change the 
 Given each team's total gain, it's also proved that every team is listed once, in order, with the
 right rank. No table is made unless the replay would exit with 0, and `score` starts no program.
 
-**Checked when a file is read:** that unit numbers are distinct, quantities and amounts are in range,
-and the costs keep to the rules above.
+**Checked when a file is read:** that unit numbers are distinct, the window, quantities and amounts
+are in range, and the costs keep to the rules above.
 
 **Only tested**
 - Reading the game's settings, and passing them unchanged to the game, the recording and the score.
@@ -244,7 +247,8 @@ and the costs keep to the rules above.
   intervals do.
 - That a recording survives a crash and reads back as it was written, so that a replay matches its
   game.
-- The other exit codes, and that no agent's output or exit can make the coordinator crash or hang.
+- The other exit codes, that no agent's output or exit can make the coordinator crash or hang,
+  and that no bid window can make it crash.
 
 The tests compare generated games with a plain model, simulate crashes and disk failures, and run
 real processes that hang, flood and crash.

@@ -6,7 +6,8 @@ import ./dispatch { Block, Megawatts, Price, UnitNumber }
 // Intervals are numbered from 1.
 pub type Interval = Int where it >= 1
 
-pub type WindowMs = Int where it >= 1
+// The upper bound is over 11 days, and keeps a deadline within what a timer can hold.
+pub type WindowMs = Int where 1 <= it <= 1_000_000_000
 
 pub type Amount = Price where it >= 0, "can't be negative"
 
