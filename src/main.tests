@@ -204,6 +204,32 @@ test "a game in which every unit trips is scored" {
   })
 }
 
+test "amounts in quotes are played, recorded and scored as the numbers that they spell" {
+  with_game(() => {
+    write_file(
+      "game.json",
+      `{"bid_window_ms": 200, "demand_mw": [10], "price_cap": "1e2", "trip_penalty": "+7",`
+        + `"scarcity_adder": ".5", "units": [{"number": 1, "capacity_mw": 50, "command": ["coal"],`
+        + `"cost": [{"mw": 50, "price": "2e1"}]}]}`,
+    )
+    Exec.register("coal", Script { steps: [:read_to_end] })
+    (log, recorded) = play_game()
+    expect log.lines() == [
+      `warn: trip interval=1 unit=1 reason=silent detail="no bid within 200 ms"`,
+      "info: dispatch interval=1 unit=1 mw=0",
+      "warn: cleared interval=1 demand_mw=10 shortfall_mw=10 price=none spare_mw=0 largest_unit_mw=0 reserve=short",
+    ]
+
+    expect recorded.contains(`"price_cap":100.00,"trip_penalty":7.00,"scarcity_adder":0.50,`)
+    expect recorded.contains(`"cost":[{"mw":50,"price":20.00}]`)
+    expect run_command("score r.jsonl").stdout.lines() == [
+      "rank,unit,trips,mwh,revenue,cost,penalty,profit,benchmark,gain",
+      "1,1,1,0,0.00,0.00,7.00,-7.00,5.00,-12.00",
+      "total,,1,0,0.00,0.00,7.00,-7.00,5.00,-12.00",
+    ]
+  })
+}
+
 test "the recording's first line has the game file's fields, and no others" {
   with_game(() => {
     file = each(priced_game_json, game_json.replace(" ", ""), game_with_adder("25.50"))
