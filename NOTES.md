@@ -37,7 +37,7 @@
   when the reserve would be short with every unit online and bidding just its costs.
 - A block may be used in part. A block of 0 MW is allowed, and never sets the price.
 - A price may be spelled in any way that comes to whole cents, such as `+5`, `.5`, `5.000` or `1e2`.
-  So may an amount in the game file, as a JSON number or in quotes.
+  So may an amount in quotes in the game file. The recording holds it in the form `100.00`.
 - One price, cap, penalty or adder is within about 92 quadrillion of zero. A score may be far
   larger. In a game with no cap, the adder stops at the highest price, 92233720368547758.07.
 - The adder may be larger than the cap.

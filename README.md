@@ -30,7 +30,8 @@ sandbox of your choice.
 The bid window is from 1 to 1,000,000,000 ms. A game file with any other is refused, and a recording
 with one counts as damaged.
 
-Four more fields are optional. Their amounts must come to whole cents.
+Four more fields are optional. Their amounts must come to whole cents. An amount is a JSON number, or
+in quotes it may be spelled in any way that an agent may bid it, such as `"+5"`, `".5"` or `"1e2"`.
 
 | Field | Example | Rule |
 |-|-|-|

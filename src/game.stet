@@ -48,4 +48,28 @@ fn Player.costs_at_most(self, price_cap: Price?) -> Bool {
 }
 
 // A misspelled field is an error, so that it can't silently change a game.
-pub fn parse(contents: [u8]) -> Game { json.decode_strict<Game>(contents) }
+pub fn parse(contents: [u8]) -> Game {
+  // These are let through for now, since `decode_strict` can say which field is at fault.
+  file = json.parse_with(contents, json.Options { allow_duplicates: true, keep_deeper_raw: true })
+  json.decode_strict<Game>(with_plain_amounts(file.root(), field: ""))
+}
+
+const amount_fields: List<Text> = ["price_cap", "trip_penalty", "scarcity_adder", "price"]
+
+// An amount in quotes may be spelled as in a bid, which `decode_strict` doesn't allow. This returns
+// the value's JSON with each such amount as a plain number, and all else as it was.
+fn with_plain_amounts(value: json.Node, field: Str) -> Text {
+  match value.value() {
+    :text(spelling) if amount_fields.has(field) and Price.read(spelling) is some(amount) =>
+      amount.text()
+    :list(items) => "[{items.map(item => with_plain_amounts(item, field: "")).join(",")}]"
+    :object(members) => {
+      written = members.map(member => {
+        "{json.quote(member.name)}:{with_plain_amounts(member.value, member.name)}"
+      })
+
+      "\{{written.join(",")}}"
+    }
+    else => value.raw().text()
+  }
+}

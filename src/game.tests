@@ -169,7 +169,7 @@ test "quotes change nothing but an amount" {
     (`"mw": 50`, `"mw": "5e1"`, "units[1].cost[0].mw"),
     ("250.50", `" 5"`, "trip_penalty"),
     ("250.50", `"+5", "trip_penalty": "+6"`, `"trip_penalty": appears twice`),
-    ("./gas", `\ud83d`, "units[1].command[0]"),
+    ("./gas", `\ud83d`, "has half of a surrogate pair"),
   )
   expect problem_with(from, to, with_costs).contains(complaint)
 }
