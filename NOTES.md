@@ -1,9 +1,7 @@
 # Notes
 
 ## Open questions about the spec
-- Should the scarcity adder be able to take the price above the cap? Its ticket says that the price
-  is the dearest block's plus the adder, and doesn't mention the cap. Rule 9 is kept, so the price
-  stops at the cap: with a cap of 300 and an adder of 25.50, a block at 290.00 gives 300.00.
+None.
 
 ## Rules that must always hold
 1. The instructions add up to the demand exactly, in whole megawatts, or else the rest is declared
@@ -51,7 +49,7 @@
   start-up counts against its first window.
 - A late agent's trip says `silent`, as that's all that is known at the deadline. A bid for an
   earlier interval is logged as `late` when it arrives, even a second one, and only counts toward
-  the limits on output. Nothing that arrives after the last interval is logged or recorded.
+  the limits on output.
 - Any exit is a crash, even with code 0 or after a good bid, and so is a program that can't be
   started. The agent is started again for the next interval. A silent or garbled one keeps running.
 - A crash or a stray line counts against the interval in which it's seen. So an agent that crashes

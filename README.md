@@ -51,6 +51,14 @@ its own costs, but the game file and the recording hold everyone's.
   the soft one doesn't matter. To allow more, have an administrator raise it, as with `nofile` in
   limits.conf on Linux, and log in again. 4,096 is enough for about 580 agents.
 
+**The game has these limits too,** which teams should be told.
+- A forgotten line feed costs only one interval if the text came before the deadline. Unfinished
+  text that comes after the deadline joins the next bid, and costs that interval too.
+- Agents share the processors, so a busy one can make a rival late.
+- An agent that overruns its window, and then crashes or writes a stray line, is tripped and fined
+  in both intervals.
+- Nothing that comes after the last deadline is logged or recorded, even a late bid.
+
 The exit code is 0 for a game that was played to its end, whatever tripped. It's 1 if the recording
 fails midway, is damaged or disagrees with its replay, and 2 for a wrong argument or unusable file.
 It's 101 if the log couldn't be written, and 141 if its pipe was closed.
@@ -58,9 +66,10 @@ It's 101 if the log couldn't be written, and 141 if its pipe was closed.
 A recording that ends early is replayed as far as its whole intervals go, with a notice such as
 `only 5 of 6 intervals were recorded`, and doesn't count as damaged. If it ends partway through an
 interval's line, as after a full disk, that line is ignored, since nobody was told its result, and
-standard error also says `line 7 was cut short, and is ignored`. The file is left as it is. That only
-goes for a last line that has no line feed and isn't valid JSON. A whole line that lacks just its
-line feed counts. A cut first line, any other bad line, or text after the final interval is damage.
+standard error also says `line 7 was cut short, and is ignored`. The file is left as it is. That
+only goes for a last line that has no line feed and isn't valid JSON. A whole line that lacks just
+its line feed counts. A cut first line, any other bad line, or text after the final interval is
+damage.
 
 ## The log
 Each line has a level, a kind and `name=value` fields, as in:
@@ -164,7 +173,8 @@ An agent keeps running, reads lines from standard input and writes lines to stan
 - If what you write after that deadline begins with the word `bid`, it starts a new line, however
   it's split between writes. The unfinished text is dropped, so it isn't logged as late and doesn't
   count toward the 64 KiB and 1,000 lines that you may write in an interval. So a forgotten line
-  feed costs you only one interval.
+  feed costs you only one interval, if the text came before the deadline. Unfinished text that you
+  write after it joins your next bid, and costs you that interval too.
 - Anything else continues the old line. So `bid 1 50@1` before the deadline, and `0` with a line
   feed after it, is a late bid, which also costs only interval 1.
 - Megawatts are whole, and add up to at most your capacity. A price has up to two decimal places,
@@ -233,7 +243,8 @@ are in range, and the costs keep to the rules above.
 
 **Only tested**
 - Reading the game's settings, and passing them unchanged to the game, the recording and the score.
-- Starting, timing and stopping the agents, and that one agent's flood doesn't make another late.
+- Starting, timing and stopping the agents, and that one agent's flood of output doesn't make
+  another late.
 - Splitting their output into lines, and its limits. That includes the rule that text left
   unfinished at a deadline never trips the next good bid.
 - Crediting each line and exit to the right unit, and writing each forecast, instruction, cap and
