@@ -230,6 +230,83 @@ test "amounts in quotes are played, recorded and scored as the numbers that they
   })
 }
 
+const laid_out_game = """
+  \{
+    "bid_window_ms": 200,
+    "demand_mw": [60],
+    "price_cap": 300,
+    "trip_penalty": 250.50,
+    "units": [
+      \{"number": 1, "capacity_mw": 50, "command": ["sleep", "5"],
+        "cost": [\{"mw": 50, "price": 20}]},
+      \{"number": 2, "capacity_mw": 50, "command": ["sleep", "5"],
+        "cost": [\{"mw": 30, "price": 32}, \{"mw": 20, "price": 45}]}
+    ]
+  }
+  """
+
+test "a mistyped name in the game file is reported where it was written" {
+  with_quotes = laid_out_game.replace("300", `"3e2"`).replace("32", `"+32"`)
+  (file, complaint) = each<(Text, Text)>(
+    (
+      laid_out_game.replace("trip_penalty", "fine"),
+      "line 5: the name at column 3 isn't allowed here",
+    ),
+    (
+      laid_out_game.replace("trip_penalty", `fi\"ne`),
+      "line 5: the name at column 3 isn't allowed here",
+    ),
+    (
+      laid_out_game.replace(`"number": 2,`, `"number": 2, "team": "blue",`),
+      `"units[1]": line 9: the name at column 19 isn't allowed here`,
+    ),
+    (
+      laid_out_game.replace(`"price": 45`, `"prize": 45`),
+      `"units[1].cost[1]": line 10: prize isn't allowed here. Did you mean price?`,
+    ),
+    (
+      with_quotes.replace(`"price": 45`, `"dollars": 45`),
+      `"units[1].cost[1]": line 10: the name at column 55 isn't allowed here`,
+    ),
+    (
+      `{"bid_window_ms": 200, "demand_mw": [60], "price_cap": "1e2", "scarcity_adder": ".5", `
+        + `"fine": 7, "units": []}`,
+      "line 1: the name at column 87 isn't allowed here",
+    ),
+  )
+  with_game(() => {
+    write_file("game.json", file)
+    expect run_command("run game.json --record r.jsonl")
+      == CommandResult { exit_code: 2, stderr: "coordinator: game.json: {complaint}\n" }
+    expect read_file("r.jsonl") is none and Exec.calls.is_empty()
+  })
+}
+
+test "a game file of several lines, with amounts in quotes, is played and scored" {
+  with_game(() => {
+    write_file(
+      "game.json",
+      laid_out_game.replace("300", `"3e2"`).replace("250.50", `"+250.5"`).replace("32", `"32."`),
+    )
+    Exec.register("sleep", Script { steps: [:read_to_end] })
+    (log, _) = play_game()
+    expect log.lines() == [
+      `warn: trip interval=1 unit=1 reason=silent detail="no bid within 200 ms"`,
+      `warn: trip interval=1 unit=2 reason=silent detail="no bid within 200 ms"`,
+      "info: dispatch interval=1 unit=1 mw=0",
+      "info: dispatch interval=1 unit=2 mw=0",
+      "warn: cleared interval=1 demand_mw=60 shortfall_mw=60 price=none spare_mw=0 largest_unit_mw=0 reserve=short",
+    ]
+
+    expect run_command("score r.jsonl").stdout.lines() == [
+      "rank,unit,trips,mwh,revenue,cost,penalty,profit,benchmark,gain",
+      "1,2,1,0,0.00,0.00,250.50,-250.50,0.00,-250.50",
+      "2,1,1,0,0.00,0.00,250.50,-250.50,600.00,-850.50",
+      "total,,2,0,0.00,0.00,501.00,-501.00,600.00,-1101.00",
+    ]
+  })
+}
+
 test "the recording's first line has the game file's fields, and no others" {
   with_game(() => {
     file = each(priced_game_json, game_json.replace(" ", ""), game_with_adder("25.50"))
