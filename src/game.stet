@@ -1,6 +1,7 @@
 // The instructor's game file: who plays, what the demand is, how long agents have to bid, and the
 // amounts that the price and the score are worked out from.
 import json { Json }
+import scan
 import ./dispatch { Block, Megawatts, Price, UnitNumber }
 
 // Intervals are numbered from 1.
@@ -49,27 +50,73 @@ fn Player.costs_at_most(self, price_cap: Price?) -> Bool {
 
 // A misspelled field is an error, so that it can't silently change a game.
 pub fn parse(contents: [u8]) -> Game {
-  // These are let through for now, since `decode_strict` can say which field is at fault.
-  file = json.parse_with(contents, json.Options { allow_duplicates: true, keep_deeper_raw: true })
-  json.decode_strict<Game>(with_plain_amounts(file.root(), field: ""))
+  // This checks only the syntax, since `decode_strict` can say which field is at fault.
+  options = json.Options { max_depth: 1, allow_duplicates: true, keep_deeper_raw: true }
+  _ = json.parse_with(contents, options)
+  json.decode_strict<Game>(respelled(contents.utf8() else panic("JSON is UTF-8")))
 }
 
 const amount_fields: List<Text> = ["price_cap", "trip_penalty", "scarcity_adder", "price"]
 
-// An amount in quotes may be spelled as in a bid, which `decode_strict` doesn't allow. This returns
-// the value's JSON with each such amount as a plain number, and all else as it was.
-fn with_plain_amounts(value: json.Node, field: Str) -> Text {
-  match value.value() {
-    :text(spelling) if amount_fields.has(field) and Price.read(spelling) is some(amount) =>
-      amount.text()
-    :list(items) => "[{items.map(item => with_plain_amounts(item, field: "")).join(",")}]"
-    :object(members) => {
-      written = members.map(member => {
-        "{json.quote(member.name)}:{with_plain_amounts(member.value, member.name)}"
-      })
+// An amount in quotes may be spelled as in a bid, which `decode_strict` doesn't allow. This takes
+// valid JSON, and makes each such amount a number. The decoder's messages give lines and columns in
+// the result, so the layout is kept, and whatever is respelled is padded to its old width.
+fn respelled(file: Str) -> Text {
+  var input = scan.new(file), output = "", field = ""
+  loop {
+    between = input.eat_until('"')
+    output.add(between)
+    if input.is_at_end() { return output }
 
-      "\{{written.join(",")}}"
+    written = eat_string(edit input)
+    text = json.unquote(written) else panic("the syntax has been checked")
+    if input.rest.trim_start().starts_with(":") {
+      if written.has('\\') {
+        output.add(plain_name(text).pad_end(written.size))
+      } else {
+        output.add(written)
+      }
+
+      field = text
+    } else if between.trim() == ":"
+        and amount_fields.has(field)
+        and Price.read(text) is some(amount) {
+      output.add(short_number(amount).pad_end(written.size))
+    } else {
+      output.add(written)
     }
-    else => value.raw().text()
   }
+}
+
+// Consumes a JSON string, and returns it with its quotes.
+fn eat_string(edit input: scan.Scanner) -> Text {
+  start = input.offset()
+  _ = input.next()
+  while input.next() is some(char) and char != '"' {
+    if char == '\\' { _ = input.next() }
+  }
+
+  input.text_since(start)
+}
+
+// The decoder shows a name's escapes as they're written, so this drops those that aren't needed. It
+// also takes \" for a name's opening quote, so that becomes \u0022. Such a name grows, but it's
+// never allowed, so nothing after it is reported.
+fn plain_name(name: Str) -> Text {
+  quoted = json.quote(name)
+  inside = quoted[1..quoted.size - 1].replace(`\"`, `\u0022`)
+  "\"{inside}\""
+}
+
+// Returns a JSON number such as 25e-1, which is never wider than any spelling of it in quotes.
+fn short_number(amount: Price) -> Text {
+  if amount == 0 { return "0" }
+
+  var digits = amount.units, exponent = -2
+  while digits % 10 == 0 {
+    digits /= 10
+    exponent += 1
+  }
+
+  "{digits}e{exponent}"
 }

@@ -95,6 +95,18 @@ test "any name that isn't allowed is placed at its opening quote, in any layout"
   }
 }
 
+test "an escape in a name changes neither the path nor the suggestion" {
+  (file, problem) = each(
+    (`{"price\u005fcap": true}`, `"price_cap": must be a number`),
+    (`{"pr\u0069ze_cap": 1}`, "line 1: prize_cap isn't allowed here. Did you mean price_cap?"),
+    (
+      `{"\"price_cap": 1}`,
+      "line 1: the name at column 2 isn't allowed here. Did you mean price_cap?",
+    ),
+  )
+  expect problem_with(file) == problem
+}
+
 test "a syntax error is placed where it is, in any layout" (layout: Layout) {
   spoiled = layout.spoil(Sim.below(template.words().count()), "?")
   problem = problem_with(spoiled.file)
