@@ -27,6 +27,8 @@ None.
 14. A game's recording, cut at any byte after its first line, replays and scores just as its whole
     intervals alone would.
 15. No bid window makes the coordinator crash.
+16. A line or column in a message about the game file points to the mistake in that file.
+17. An amount in quotes in the game file may be spelled in any way that an agent may bid it.
 
 ## Other rules
 - The clearing price is that of the dearest block in use, plus the scarcity adder if the reserve is
@@ -40,6 +42,9 @@ None.
   larger. In a game with no cap, the adder stops at the highest price, 92233720368547758.07.
 - The adder may be larger than the cap.
 - A `price_cap`, `trip_penalty`, `scarcity_adder` or `cost` that's `null` counts as left out.
+- In a message about the game file, only a line feed ends a line. A column counts characters, with a
+  tab as one, and leaves out a byte-order mark.
+- A syntax error on the game file's first line is given as `at byte 8`, which counts from 0.
 - A cost block may be of 0 MW, and its price still can't be above the cap. A unit with no capacity
   may have the cost `[]`, and is then sent the line `cost` alone.
 - A late bid is ignored even if it's above the cap.

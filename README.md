@@ -30,6 +30,10 @@ sandbox of your choice.
 The bid window is from 1 to 1,000,000,000 ms. A game file with any other is refused, and a recording
 with one counts as damaged.
 
+A game file with a name that isn't allowed is refused too, as in
+`line 5: the name at column 3 isn't allowed here`. Lines and columns are those of the file as it was
+written, and count from 1. A name's column is that of its opening quote.
+
 Four more fields are optional. Their amounts must come to whole cents. An amount is a JSON number, or
 in quotes it may be spelled in any way that an agent may bid it, such as `"+5"`, `".5"` or `"1e2"`.
 
@@ -243,6 +247,7 @@ are in range, and the costs keep to the rules above.
 
 **Only tested**
 - Reading the game's settings, and passing them unchanged to the game, the recording and the score.
+- That a line or column in a message about the game file is that of the mistake.
 - Starting, timing and stopping the agents, and that one agent's flood of output doesn't make
   another late.
 - Splitting their output into lines, and its limits. That includes the rule that text left
