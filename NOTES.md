@@ -1,8 +1,5 @@
 # Notes
 
-## Open questions about the spec
-None.
-
 ## Rules that must always hold
 1. The instructions add up to the demand exactly, in whole megawatts, or else the rest is declared
    as a shortfall.
@@ -12,7 +9,9 @@ None.
 4. An interval's reserve is `ok` exactly when the offers meet the demand, and still would without
    those of any one online unit. Megawatts that weren't offered aren't reserve.
 5. No instruction goes out until every agent has bid or been declared tripped.
-6. A replay reaches the same result as the game that it recorded, and prints the same log.
+6. A replay reaches the same result as the game that it recorded, and prints the same log. If the
+   recording is cut at any byte after its first line, it replays and scores just as its whole
+   intervals alone would.
 7. Text left unfinished in an earlier interval never trips a unit whose next output is one good bid,
    made in time.
 8. In every interval, the revenues add up to the clearing price times the megawatts served, to the
@@ -20,70 +19,72 @@ None.
 9. No accepted block or clearing price is above the cap.
 10. If every team bids just its costs and none trips, every gain is 0.00.
 11. For the same bids, the scarcity adder never changes any unit's megawatts, any trip or the
-    reserve.
-12. An interval whose reserve is `ok` has the price that it would have without the adder.
-13. No instruction goes out for an interval that was added to a recording which had been shortened
+    reserve, and it changes the price only if the reserve is short.
+12. No instruction goes out for an interval that was added to a recording which had been shortened
     or lengthened.
-14. A game's recording, cut at any byte after its first line, replays and scores just as its whole
-    intervals alone would.
-15. No bid window makes the coordinator crash.
-16. A line or column in a message about the game file points to the mistake in that file.
-17. An amount in quotes in the game file may be spelled in any way that an agent may bid it.
+13. No bid window makes the coordinator crash.
+14. A line or column in a message about the game file points to the mistake in that file.
+15. A price in a bid, and an amount in quotes in the game file, may both be spelled in any way that
+    comes to whole cents, such as `+5`, `.5`, `5.000` or `1e2`.
 
 ## Other rules
-- The clearing price is that of the dearest block in use, plus the scarcity adder if the reserve is
-  short, but never more than the cap. A shortfall raises it no further than that.
-- The benchmark is priced by the same rule, for the sake of rule 10. So it has the adder exactly
-  when the reserve would be short with every unit online and bidding just its costs.
-- A block may be used in part. A block of 0 MW is allowed, and never sets the price.
-- A price may be spelled in any way that comes to whole cents, such as `+5`, `.5`, `5.000` or `1e2`.
-  So may an amount in quotes in the game file. The recording holds it in the form `100.00`.
+
+### The game file
+- A demand, a capacity or a block is at most 1,000,000,000 MW.
 - One price, cap, penalty or adder is within about 92 quadrillion of zero. A score may be far
   larger. In a game with no cap, the adder stops at the highest price, 92233720368547758.07.
 - The adder may be larger than the cap.
 - A `price_cap`, `trip_penalty`, `scarcity_adder` or `cost` that's `null` counts as left out.
-- In a message about the game file, only a line feed ends a line. A column counts characters, with a
-  tab as one, and leaves out a byte-order mark.
-- A syntax error on the game file's first line is given as `at byte 8`, which counts from 0.
 - A cost block may be of 0 MW, and its price still can't be above the cap. A unit with no capacity
   may have the cost `[]`, and is then sent the line `cost` alone.
-- A late bid is ignored even if it's above the cap.
-- A demand, a capacity or a block is at most 1,000,000,000 MW.
+- For rule 14, only a line feed ends a line. A column counts characters, with a tab as one, and
+  leaves out a byte-order mark. A syntax error on the first line is placed by its byte instead,
+  counted from 0, as in `at byte 8`.
+
+### Bids and trips
+- A block may be used in part. A block of 0 MW is allowed, and never sets the price.
 - The bid window always runs in full, even if every agent has answered.
 - A bid is timed when the coordinator reads its line feed, in whole milliseconds. An agent's
   start-up counts against its first window.
 - A late agent's trip says `silent`, as that's all that is known at the deadline. A bid for an
-  earlier interval is logged as `late` when it arrives, even a second one, and only counts toward
-  the limits on output.
+  earlier interval is logged as `late` when it arrives, even a second one or one above the cap, and
+  only counts toward the limits on output.
 - Any exit is a crash, even with code 0 or after a good bid, and so is a program that can't be
   started. The agent is started again for the next interval. A silent or garbled one keeps running.
 - A crash or a stray line counts against the interval in which it's seen. So an agent that crashes
   on its instruction is tripped in the next interval.
 - If an agent goes wrong in several ways in one interval, the first is the reason for its trip.
+
+### An agent's output
 - An agent that writes over 64 KiB or 1,000 lines to standard output in one interval is tripped as
   garbled, killed, and started again for the next. Line feeds don't count toward the 64 KiB, and a
   line that's continued from an earlier interval does.
+- Only a deadline lets `bid` start a new line. Two bids in one window with no line feed between them
+  are one line, even if the first is a late one.
 - Spaces may come before the `bid` that replaces an unfinished line, as before any bid, but a line
   feed ends the old line. A longer word, such as `bidder`, continues it.
 - While only spaces or the first letters of `bid` have followed an unfinished line, it doesn't count
   toward the 64 KiB. If there are still only spaces at the next deadline, it counts then.
-- Only a deadline lets `bid` start a new line. Two bids in one window with no line feed between them
-  are one line, even if the first is a late one.
-- A recording holds lines as they were split in its game. So if an older version joined a bid to an
-  unfinished line, the replay upholds that trip.
+
+### The log, and the end of a game
 - The log cuts a line of an agent's standard error at 1,000 bytes. The recording has the rest.
-- After the last interval, agents get one more bid window in which to exit, and are then killed.
-  Whatever an agent started ends with it.
-- Stopping the coordinator kills the agents. The intervals that had closed can still be replayed.
 - If the log's reader falls behind, as under `| less`, the game waits for it between intervals,
   before the instructions go out. That costs the agents none of their time.
-- An interval is recorded just before its instructions go out. So if a game stops at that moment,
-  its replay has one interval that the agents were never told about.
-- The recording's length is checked just before and just after each interval is added. So a change
-  that's made after the last interval has been recorded isn't noticed.
 - The game stops if its recording can't be written. If only the log can't be, as on a full disk, the
   game goes on and exits with 101, and a replay prints the log. But closing the log's pipe, as
   `| head` does, ends the game with 141.
+- After the last interval, agents get one more bid window in which to exit, and are then killed.
+  Whatever an agent started ends with it.
+- Stopping the coordinator kills the agents. The intervals that had closed can still be replayed.
+
+### Recordings and scores
+- A recording holds each amount in the form `100.00`, however the game file spelled it.
+- A recording holds lines as they were split in its game. So if an older version joined a bid to an
+  unfinished line, the replay upholds that trip.
+- An interval is recorded just before its instructions go out. So if a game stops at that moment,
+  its replay has one interval that the agents were never told about.
+- For rule 12, the recording's length is checked just before and just after each interval is added.
+  So a change that's made after the last interval has been recorded isn't noticed.
 - A last line is taken as cut short whatever it holds, even spaces alone, if it has no line feed,
   isn't JSON and an interval was due. JSON that repeats a name is still JSON, so that's damage.
 - `score` checks the recording before it looks for `--unit`. So a damaged recording gives exit 1,
