@@ -1,8 +1,8 @@
 // These tests replay and score recordings that end in mid-line, as after a full disk.
 import exec { Script }
-import server/scenarios { CommandResult, read_file, run_command, write_file }
-import ./main
-import ./recordings { round, run_on_file }
+import server/scenarios { CommandResult }
+import ./helpers/commands { play_game, run_on, with_game }
+import ./helpers/recording_lines { round }
 
 with scenarios
 
@@ -26,7 +26,7 @@ const notices = "coordinator: line 4 was cut short, and is ignored\n"
   + "coordinator: only 2 of 3 intervals were recorded\n"
 
 test "a game that was cut off in mid-line is scored on its whole intervals" {
-  expect run_on_file(two_of_three_intervals() + part_of_third, "score r.jsonl") == CommandResult {
+  expect run_on(two_of_three_intervals() + part_of_third, "score r.jsonl") == CommandResult {
     stdout: """
       rank,unit,trips,mwh,revenue,cost,penalty,profit,benchmark,gain
       1,2,0,80,3200.00,2400.00,0.00,800.00,0.00,800.00
@@ -39,7 +39,7 @@ test "a game that was cut off in mid-line is scored on its whole intervals" {
 }
 
 test "a game that was cut off in mid-line is replayed as far as its whole intervals" {
-  expect run_on_file(two_of_three_intervals() + part_of_third, "replay r.jsonl") == CommandResult {
+  expect run_on(two_of_three_intervals() + part_of_third, "replay r.jsonl") == CommandResult {
     stdout: """
       info: bid interval=1 unit=1 offered_mw=100 after_ms=5
       info: bid interval=1 unit=2 offered_mw=100 after_ms=5
@@ -60,15 +60,13 @@ test "a game that was cut off in mid-line is replayed as far as its whole interv
   }
 }
 
-// Plays a game of two intervals, whose agent writes `chatter` to both streams in the second, and
-// passes on its recording.
-fn with_recording(chatter: Str, scene: fn(Str)) {
-  scenarios.run(main.main, autostart: false, () => {
-    write_file(
-      "game.json",
-      `{"bid_window_ms": 500, "demand_mw": [40, 45], "trip_penalty": 7, "units": [`
-        + `{"number": 1, "capacity_mw": 50, "command": ["coal"]}]}`,
-    )
+// Returns the recording of two intervals, whose agent writes `chatter` to both streams in the
+// second.
+fn recording_with(chatter: Str) -> Text {
+  file = `{"bid_window_ms": 500, "demand_mw": [40, 45], "trip_penalty": 7, "units": [`
+    + `{"number": 1, "capacity_mw": 50, "command": ["coal"]}]}`
+  var recorded = ""
+  with_game(file, () => {
     Exec.register("coal", Script {
       steps: [
         :stdout("bid 1 50@-2.5\n"),
@@ -79,9 +77,10 @@ fn with_recording(chatter: Str, scene: fn(Str)) {
       ],
     })
 
-    expect run_command("run game.json --record r.jsonl").exit_code == 0
-    scene(read_file("r.jsonl") else panic("there's no recording"))
+    recorded = play_game().1
   })
+
+  recorded
 }
 
 // Compares the first `size` bytes of a recording with just the whole lines among them.
@@ -98,32 +97,26 @@ fn check_cut(recorded: Str, size: Int) {
     ""
   }
 
-  write_file("whole.jsonl", whole)
-  write_file("cut.jsonl", recorded.bytes[..size])
-  for command in ["replay", "score"] {
-    expected = run_command("{command} whole.jsonl")
-    expect run_command("{command} cut.jsonl")
+  for command in ["replay r.jsonl", "score r.jsonl"] {
+    expected = run_on(whole, command)
+    expect run_on(recorded.bytes[..size], command)
       == CommandResult { stdout: expected.stdout, stderr: notice + expected.stderr }
   }
-
-  expect scenarios.read_file_bytes("cut.jsonl") == recorded.bytes[..size]
 }
 
 test "a recording that's cut at any byte after its first line counts as its whole intervals" {
   // Some cuts fall inside a character or an escape, and some just after a brace in a string.
-  with_recording("é € 😀 \"}]}\\ \u{1}\n", recorded => {
-    for size in recorded.lines()[0].size..=recorded.size { check_cut(recorded, size) }
-  })
+  recorded = recording_with("é € 😀 \"}]}\\ \u{1}\n")
+  for size in recorded.lines()[0].size..=recorded.size { check_cut(recorded, size) }
 }
 
 test "a cut recording counts as its whole intervals, whatever an agent wrote" (
   chatter: Text,
   lost_bytes: u16,
 ) {
-  with_recording(chatter, recorded => {
-    after_first_line = recorded.size - recorded.lines()[0].size
-    check_cut(recorded, recorded.size - Int(lost_bytes) % (after_first_line + 1))
-  })
+  recorded = recording_with(chatter)
+  after_first_line = recorded.size - recorded.lines()[0].size
+  check_cut(recorded, recorded.size - Int(lost_bytes) % (after_first_line + 1))
 }
 
 test "any other bad line is damage" {
@@ -146,15 +139,15 @@ test "any other bad line is damage" {
     ("{two}{third}\n{part_of_third}", 5),
     ("{two}{third}\n ", 5),
   )
-  result = run_on_file(contents, "score r.jsonl")
+  result = run_on(contents, "score r.jsonl")
   expect result.exit_code == 1 and result.stdout == ""
   expect result.stderr.starts_with("coordinator: r.jsonl: line {line} is damaged")
-  expect result == CommandResult { ..run_on_file(contents, "replay r.jsonl"), stdout: "" }
+  expect result == CommandResult { ..run_on(contents, "replay r.jsonl"), stdout: "" }
 }
 
 test "a cut line doesn't excuse an interval that differs" {
   contents = two_of_three_intervals().replace(`"mw": 80`, `"mw": 79`) + part_of_third
   differs = "coordinator: interval 2: the recorded instructions differ from the replay's\n"
-  expect run_on_file(contents, "score r.jsonl")
+  expect run_on(contents, "score r.jsonl")
     == CommandResult { exit_code: 1, stderr: differs + notices }
 }

@@ -4,38 +4,9 @@ import tasks
 import server/scenarios {
   CommandResult, main_host, read_file, run_command, start_command, write_file,
 }
+import ./helpers/commands { game_json, play_game, played_game, run_on, with_game }
 
 with scenarios
-
-const game_json = `{"bid_window_ms": 500, "demand_mw": [80, 120], "units": [`
-  + `{"number": 1, "capacity_mw": 100, "command": ["coal"]},`
-  + `{"number": 2, "capacity_mw": 100, "command": ["gas", "--team", "b"]}]}`
-
-// Coal answers the first forecast too late, and gas garbles its answer to the second.
-fn with_game(scene: fn()) {
-  files: [(Str, [u8])] = [("game.json", game_json), ("bad.json", `{"bid_window_ms": 0}`)]
-  scenarios.run(main, autostart: false, files: files, () => {
-    Exec.register("coal", Script {
-      steps: [
-        :read_until("forecast 2"),
-        :stdout("bid 1 100@20\nbid 2 60@20 40@35.5\n"),
-        :read_to_end,
-      ],
-    })
-
-    Exec.register("gas", Script {
-      steps: [
-        :read_until("forecast 1"),
-        :stdout("bid 1 100@40\n"),
-        :read_until("forecast 2"),
-        :stdout("oops\n"),
-        :read_to_end,
-      ],
-    })
-
-    scene()
-  })
-}
 
 fn without_timings(log: Str) -> Text {
   log.lines().map(line => line.cut_text(" after_ms=").0).join("\n")
@@ -78,6 +49,7 @@ test "a game file that can't be used starts no agent" {
   with_game(() => {
     expect run_command("run x.json --record r.jsonl")
       == CommandResult { exit_code: 2, stderr: "coordinator: \"x.json\": no such file or folder\n" }
+    write_file("bad.json", `{"bid_window_ms": 0}`)
     bad = run_command("run bad.json --record r.jsonl")
     expect bad.exit_code == 2 and bad.stderr.contains("bid_window_ms")
     expect Exec.calls.is_empty()
@@ -102,11 +74,11 @@ test "a game with a huge bid window is refused" {
 // A window from 1 to 1,000,000,000 ms is played in full. Any other is refused in a game file, and
 // is damage in a recording.
 fn check_window(window_ms: Int) {
+  replayed = run_on("\{\"game\": {game_with_window(window_ms)}}\n", "replay r.jsonl")
   with_game(() => {
     write_file("game.json", game_with_window(window_ms))
     Exec.register("true", Script { steps: [] })
     live = start_command("run game.json --record r.jsonl")
-    replayed = replay_of("\{\"game\": {game_with_window(window_ms)}}\n")
     if 1 <= window_ms <= 1_000_000_000 {
       expect live.wait_for_exit(Duration.from_ms(window_ms) + 1s) == 0
       expect live.stdout().contains("cleared interval=1 ") and replayed.exit_code == 0
@@ -164,7 +136,7 @@ test "agents are told the price with the adder, and get no new line" {
     ]
 
     expect recorded.contains(`{"interval":1,"unit":2,"mw":80,"clearing_price":65.50}`)
-    expect replay_of(recorded) == CommandResult { stdout: log }
+    expect run_command("replay r.jsonl") == CommandResult { stdout: log }
   })
 }
 
@@ -482,18 +454,6 @@ test "a bid that replaces an unfinished line is judged like any other" {
   })
 }
 
-// Plays the game, and returns its log and its recording.
-fn play_game() -> (Text, Text) {
-  result = run_command("run game.json --record r.jsonl")
-  expect result.exit_code == 0
-  (result.stdout, read_file("r.jsonl") else panic("there's no recording"))
-}
-
-fn replay_of(recorded: Str) -> CommandResult {
-  write_file("edited.jsonl", recorded)
-  run_command("replay edited.jsonl")
-}
-
 test "a replay prints the game's log again, without starting an agent" {
   with_game(() => {
     (log, _) = play_game()
@@ -509,19 +469,17 @@ test "a recording from an older version replays, and is logged by today's rules"
     \{"interval":1,"events":[\{"unit":1,"after_ms":700,"action":\{"unfinished":"bid 1 50@10"}}],"instructions":[\{"interval":1,"unit":1,"mw":0,"trip":"silent"}]}
     \{"interval":2,"events":[\{"unit":1,"after_ms":1,"action":\{"wrote":"bid 1 50@10bid 2 50@10"}}],"instructions":[\{"interval":2,"unit":1,"mw":0,"trip":"silent"}]}
     """
-  with_game(() => {
-    result = replay_of(recorded)
-    expect result.exit_code == 0 and result.stderr == ""
-    expect result.stdout.trim_end() == """
-      warn: trip interval=1 unit=1 reason=silent detail="no bid within 700 ms, and its last output has no line feed"
-      info: dispatch interval=1 unit=1 mw=0
-      warn: cleared interval=1 demand_mw=40 shortfall_mw=40 price=none spare_mw=0 largest_unit_mw=0 reserve=short
-      warn: trip interval=2 unit=1 reason=silent detail="no bid within 700 ms"
-      warn: late interval=2 unit=1 for_interval=1 after_ms=1
-      info: dispatch interval=2 unit=1 mw=0
-      warn: cleared interval=2 demand_mw=40 shortfall_mw=40 price=none spare_mw=0 largest_unit_mw=0 reserve=short
-      """
-  })
+  result = run_on(recorded, "replay r.jsonl")
+  expect result.exit_code == 0 and result.stderr == ""
+  expect result.stdout.trim_end() == """
+    warn: trip interval=1 unit=1 reason=silent detail="no bid within 700 ms, and its last output has no line feed"
+    info: dispatch interval=1 unit=1 mw=0
+    warn: cleared interval=1 demand_mw=40 shortfall_mw=40 price=none spare_mw=0 largest_unit_mw=0 reserve=short
+    warn: trip interval=2 unit=1 reason=silent detail="no bid within 700 ms"
+    warn: late interval=2 unit=1 for_interval=1 after_ms=1
+    info: dispatch interval=2 unit=1 mw=0
+    warn: cleared interval=2 demand_mw=40 shortfall_mw=40 price=none spare_mw=0 largest_unit_mw=0 reserve=short
+    """
 }
 
 test "a replay applies the recorded price cap" {
@@ -542,112 +500,98 @@ test "a replay applies the recorded price cap" {
     `{"interval": 1, "unit": 3, "mw": 0, "clearing_price": 99.5, "trip": "garbled"},`,
     `{"interval": 1, "unit": 4, "mw": 0, "clearing_price": 99.5, "trip": "garbled"}]}`,
   ].join("")
-  with_game(() => {
-    result = replay_of(recorded)
-    expect result.exit_code == 0 and result.stderr == ""
-    expect result.stdout.trim_end() == """
-      info: bid interval=1 unit=1 offered_mw=50 after_ms=5
-      warn: trip interval=1 unit=2 reason=garbled detail="it bid 120.50, but the price cap is 99.50"
-      warn: trip interval=1 unit=3 reason=garbled detail="it bid 99.51, but the price cap is 99.50"
-      warn: trip interval=1 unit=4 reason=garbled detail="it bid 51 MW, but its capacity is 50 MW"
-      info: block interval=1 unit=1 price=99.50 offered_mw=50 used_mw=50
-      info: dispatch interval=1 unit=1 mw=50
-      info: dispatch interval=1 unit=2 mw=0
-      info: dispatch interval=1 unit=3 mw=0
-      info: dispatch interval=1 unit=4 mw=0
-      warn: cleared interval=1 demand_mw=60 shortfall_mw=10 price=99.50 spare_mw=0 largest_unit_mw=50 reserve=short
-      """
-  })
+  result = run_on(recorded, "replay r.jsonl")
+  expect result.exit_code == 0 and result.stderr == ""
+  expect result.stdout.trim_end() == """
+    info: bid interval=1 unit=1 offered_mw=50 after_ms=5
+    warn: trip interval=1 unit=2 reason=garbled detail="it bid 120.50, but the price cap is 99.50"
+    warn: trip interval=1 unit=3 reason=garbled detail="it bid 99.51, but the price cap is 99.50"
+    warn: trip interval=1 unit=4 reason=garbled detail="it bid 51 MW, but its capacity is 50 MW"
+    info: block interval=1 unit=1 price=99.50 offered_mw=50 used_mw=50
+    info: dispatch interval=1 unit=1 mw=50
+    info: dispatch interval=1 unit=2 mw=0
+    info: dispatch interval=1 unit=3 mw=0
+    info: dispatch interval=1 unit=4 mw=0
+    warn: cleared interval=1 demand_mw=60 shortfall_mw=10 price=99.50 spare_mw=0 largest_unit_mw=50 reserve=short
+    """
 }
 
 test "a replay works from the agents' outputs, and says if the instructions don't follow" {
-  with_game(() => {
-    (_, recorded) = play_game()
-    result = replay_of(recorded.replace("oops", "bid 2 100@1"))
-    expect result.stdout.contains("dispatch interval=2 unit=2 mw=100\n")
-    expect result.exit_code == 1
-    expect result.stderr
-      == "coordinator: interval 2: the recorded instructions differ from the replay's\n"
-  })
+  (_, recorded) = played_game()
+  result = run_on(recorded.replace("oops", "bid 2 100@1"), "replay r.jsonl")
+  expect result.stdout.contains("dispatch interval=2 unit=2 mw=100\n")
+  expect result.exit_code == 1
+  expect result.stderr
+    == "coordinator: interval 2: the recorded instructions differ from the replay's\n"
 }
 
 test "a replay reports a change to any part of a recorded instruction" {
-  with_game(() => {
-    (log, recorded) = play_game()
-    coal = `{"interval":2,"unit":1,"mw":100,"clearing_price":35.50}`
-    gas = `{"interval":2,"unit":2,"mw":0,"clearing_price":35.50,"trip":"garbled"}`
-    (from, to) = each<(Text, Text)>(
-      (coal, coal.replace(`"interval":2`, `"interval":1`)),
-      (coal, coal.replace(`"unit":1`, `"unit":3`)),
-      (coal, coal.replace(`"mw":100`, `"mw":99`)),
-      (coal, coal.replace("35.50", "35.51")),
-      (coal, coal.replace(`,"clearing_price":35.50`, "")),
-      (coal, coal.replace("}", `,"trip":"silent"}`)),
-      (gas, gas.replace("garbled", "crashed")),
-      (gas, gas.replace(`,"trip":"garbled"`, "")),
-      (",{gas}", ""),
-      (gas, "{gas},{gas}"),
-    )
-    expect replay_of(recorded.replace(from, to)) == CommandResult {
-      exit_code: 1,
-      stdout: log,
-      stderr: "coordinator: interval 2: the recorded instructions differ from the replay's\n",
-    }
-  })
+  (log, recorded) = played_game()
+  coal = `{"interval":2,"unit":1,"mw":100,"clearing_price":35.50}`
+  gas = `{"interval":2,"unit":2,"mw":0,"clearing_price":35.50,"trip":"garbled"}`
+  (from, to) = each<(Text, Text)>(
+    (coal, coal.replace(`"interval":2`, `"interval":1`)),
+    (coal, coal.replace(`"unit":1`, `"unit":3`)),
+    (coal, coal.replace(`"mw":100`, `"mw":99`)),
+    (coal, coal.replace("35.50", "35.51")),
+    (coal, coal.replace(`,"clearing_price":35.50`, "")),
+    (coal, coal.replace("}", `,"trip":"silent"}`)),
+    (gas, gas.replace("garbled", "crashed")),
+    (gas, gas.replace(`,"trip":"garbled"`, "")),
+    (",{gas}", ""),
+    (gas, "{gas},{gas}"),
+  )
+  expect run_on(recorded.replace(from, to), "replay r.jsonl") == CommandResult {
+    exit_code: 1,
+    stdout: log,
+    stderr: "coordinator: interval 2: the recorded instructions differ from the replay's\n",
+  }
 }
 
 test "a replay reports every interval that differs" {
-  with_game(() => {
-    (_, recorded) = play_game()
-    expect replay_of(recorded.replace(`"mw":0`, `"mw":1`)).stderr.lines() == [
-      "coordinator: interval 1: the recorded instructions differ from the replay's",
-      "coordinator: interval 2: the recorded instructions differ from the replay's",
-    ]
-  })
+  (_, recorded) = played_game()
+  expect run_on(recorded.replace(`"mw":0`, `"mw":1`), "replay r.jsonl").stderr.lines() == [
+    "coordinator: interval 1: the recorded instructions differ from the replay's",
+    "coordinator: interval 2: the recorded instructions differ from the replay's",
+  ]
 }
 
 test "a replay reports an interval that differs, even if a later line is damaged" {
-  with_game(() => {
-    (_, recorded) = play_game()
-    lines = recorded.lines()
-    altered = lines[1].replace(`"mw":80`, `"mw":79`)
-    damaged = each(lines[2].first_bytes(40), lines[1], "")
-    result = replay_of("{lines[0]}\n{altered}\n{damaged}\n")
-    expect result.exit_code == 1
-    expect result.stderr.starts_with("coordinator: interval 1: the recorded instructions differ")
-    expect result.stderr.contains("line 3 is damaged")
-  })
+  (_, recorded) = played_game()
+  lines = recorded.lines()
+  altered = lines[1].replace(`"mw":80`, `"mw":79`)
+  damaged = each(lines[2].first_bytes(40), lines[1], "")
+  result = run_on("{lines[0]}\n{altered}\n{damaged}\n", "replay r.jsonl")
+  expect result.exit_code == 1
+  expect result.stderr.starts_with("coordinator: interval 1: the recorded instructions differ")
+  expect result.stderr.contains("line 3 is damaged")
 }
 
 test "a recording that's cut short is replayed as far as it goes" {
-  with_game(() => {
-    (log, recorded) = play_game()
-    first_interval = log.lines()[..6].join("\n") + "\n"
-    expect replay_of(recorded.lines()[..2].join("\n")) == CommandResult {
-      stdout: first_interval,
-      stderr: "coordinator: only 1 of 2 intervals were recorded\n",
-    }
+  (log, recorded) = played_game()
+  first_interval = log.lines()[..6].join("\n") + "\n"
+  expect run_on(recorded.lines()[..2].join("\n"), "replay r.jsonl") == CommandResult {
+    stdout: first_interval,
+    stderr: "coordinator: only 1 of 2 intervals were recorded\n",
+  }
 
-    torn = replay_of(recorded[..recorded.size - 5])
-    expect torn.exit_code == 0 and torn.stdout == first_interval
-    expect torn.stderr.contains("line 3 was cut short")
-  })
+  torn = run_on(recorded[..recorded.size - 5], "replay r.jsonl")
+  expect torn.exit_code == 0 and torn.stdout == first_interval
+  expect torn.stderr.contains("line 3 was cut short")
 }
 
 test "a recording with an interval out of place or an unknown field is damaged" {
-  with_game(() => {
-    (_, recorded) = play_game()
-    lines = recorded.lines()
-    (edited, complaint) = each(
-      ("{lines[0]}\n{lines[2]}\n", "line 2 is damaged: interval 2 doesn't belong there"),
-      (recorded.replace("[80,120]", "[80]"), "line 3 is damaged: interval 2 doesn't belong there"),
-      (recorded.replace(`"trip"`, `"trap"`), "line 2 is damaged"),
-      ("", "line 1 is damaged: it's missing"),
-    )
-    result = replay_of(edited)
-    expect result.exit_code == 1 and result.stderr.contains(complaint)
-    expect run_command("replay missing.jsonl").exit_code == 2
-  })
+  (_, recorded) = played_game()
+  lines = recorded.lines()
+  (edited, complaint) = each(
+    ("{lines[0]}\n{lines[2]}\n", "line 2 is damaged: interval 2 doesn't belong there"),
+    (recorded.replace("[80,120]", "[80]"), "line 3 is damaged: interval 2 doesn't belong there"),
+    (recorded.replace(`"trip"`, `"trap"`), "line 2 is damaged"),
+    ("", "line 1 is damaged: it's missing"),
+  )
+  result = run_on(edited, "replay r.jsonl")
+  expect result.exit_code == 1 and result.stderr.contains(complaint)
+  expect run_on(edited, "replay missing.jsonl").exit_code == 2
 }
 
 test "whatever fails, a replay has all that was logged and all that an agent was told" {

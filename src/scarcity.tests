@@ -1,6 +1,7 @@
 // These tests take recordings that have a scarcity adder through the real main.
 import server/scenarios { CommandResult }
-import ./recordings { round, run_on }
+import ./helpers/commands { run_on }
+import ./helpers/recording_lines { file_of, round }
 
 with scenarios
 
@@ -28,7 +29,7 @@ test "the adder comes in with the first megawatt that leaves the reserve short" 
     ]),
   ]
 
-  expect run_on(recorded, "replay r.jsonl") == CommandResult {
+  expect run_on(file_of(recorded), "replay r.jsonl") == CommandResult {
     stdout: """
       info: bid interval=1 unit=1 offered_mw=100 after_ms=5
       info: bid interval=1 unit=2 offered_mw=100 after_ms=5
@@ -65,7 +66,7 @@ test "the adder applies in a shortfall and to a negative price, but not when the
     round(3, "null", [(1, "", 0, "online"), (2, none, 0, "silent")]),
   ]
 
-  expect run_on(recorded, "replay r.jsonl") == CommandResult {
+  expect run_on(file_of(recorded), "replay r.jsonl") == CommandResult {
     stdout: """
       info: bid interval=1 unit=1 offered_mw=100 after_ms=5
       info: bid interval=1 unit=2 offered_mw=60 after_ms=5
@@ -113,7 +114,7 @@ test "a recorded price that lacks the adder differs from its replay, unless the 
     warn: cleared interval=1 demand_mw=80 shortfall_mw=0 price={price} spare_mw=20 largest_unit_mw=100 reserve=short
 
     """
-  expect run_on(recorded, "replay r.jsonl") == CommandResult { exit_code, stdout, stderr }
+  expect run_on(file_of(recorded), "replay r.jsonl") == CommandResult { exit_code, stdout, stderr }
 }
 
 test "the adder stops at the cap, or at the highest price if there's no cap" {
@@ -136,7 +137,7 @@ test "the adder stops at the cap, or at the highest price if there's no cap" {
     round(1, price, [(1, "100@{bid}", 80, "online")]),
   ]
 
-  result = run_on(recorded, "replay r.jsonl")
+  result = run_on(file_of(recorded), "replay r.jsonl")
   expect result.exit_code == 0 and result.stdout.contains(" price={price} spare_mw=20 ")
 }
 
@@ -168,7 +169,7 @@ fn three_teams() -> List<Text> {
 }
 
 test "the score pays the price with the adder" {
-  expect run_on(three_teams(), "score r.jsonl") == CommandResult {
+  expect run_on(file_of(three_teams()), "score r.jsonl") == CommandResult {
     stdout: """
       rank,unit,trips,mwh,revenue,cost,penalty,profit,benchmark,gain
       1,1,0,300,15100.00,6000.00,0.00,9100.00,3000.00,6100.00
@@ -181,7 +182,7 @@ test "the score pays the price with the adder" {
 }
 
 test "a team's statement shows the price with the adder" {
-  expect run_on(three_teams(), "score r.jsonl --unit 2") == CommandResult {
+  expect run_on(file_of(three_teams()), "score r.jsonl --unit 2") == CommandResult {
     stdout: """
       interval,status,price,mwh,revenue,cost,penalty,profit,benchmark,gain
       1,online,30.00,50,1500.00,1500.00,0.00,0.00,0.00,0.00

@@ -1,6 +1,7 @@
 // These tests score recordings through the real main, on a simulated machine.
 import server/scenarios { CommandResult }
-import ./recordings { round, run_on }
+import ./helpers/commands { run_on }
+import ./helpers/recording_lines { file_of, round }
 
 with scenarios
 
@@ -33,7 +34,7 @@ fn three_teams() -> List<Text> {
 }
 
 test "the teams are ranked by their gain" {
-  expect run_on(three_teams(), "score r.jsonl") == CommandResult {
+  expect run_on(file_of(three_teams()), "score r.jsonl") == CommandResult {
     stdout: """
       rank,unit,trips,mwh,revenue,cost,penalty,profit,benchmark,gain
       1,2,1,140,25515.00,3535.00,250.50,21729.50,2780.00,18949.50
@@ -46,7 +47,7 @@ test "the teams are ranked by their gain" {
 }
 
 test "a team's statement has a row for each interval" {
-  expect run_on(three_teams(), "score r.jsonl --unit 2") == CommandResult {
+  expect run_on(file_of(three_teams()), "score r.jsonl --unit 2") == CommandResult {
     stdout: """
       interval,status,price,mwh,revenue,cost,penalty,profit,benchmark,gain
       1,online,25.25,60,1515.00,1515.00,0.00,0.00,0.00,0.00
@@ -60,11 +61,11 @@ test "a team's statement has a row for each interval" {
 
 test "a unit that isn't in the game has no statement" {
   recorded = three_teams()
-  expect run_on(recorded, "score r.jsonl --unit 4")
+  expect run_on(file_of(recorded), "score r.jsonl --unit 4")
     == CommandResult { exit_code: 2, stderr: "coordinator: unit 4 isn't in the game\n" }
-  expect run_on(recorded[..1], "score r.jsonl --unit 4").exit_code == 2
+  expect run_on(file_of(recorded[..1]), "score r.jsonl --unit 4").exit_code == 2
 
-  result = run_on(recorded, "score r.jsonl --unit {each("0", "-1", "two")}")
+  result = run_on(file_of(recorded), "score r.jsonl --unit {each("0", "-1", "two")}")
   expect result.exit_code == 2 and result.stdout == ""
 }
 
@@ -93,7 +94,7 @@ test "an older recording is scored, exactly, as far as it goes" {
     ]),
   ]
 
-  expect run_on(recorded, "score r.jsonl") == CommandResult {
+  expect run_on(file_of(recorded), "score r.jsonl") == CommandResult {
     stdout: """
       rank,unit,trips,mwh,revenue,cost,penalty,profit,benchmark,gain
       1,2,0,1000000000,1000000000000010000000.00,0.00,0.00,1000000000000010000000.00,0.00,1000000000000010000000.00
@@ -113,7 +114,7 @@ test "the benchmark covers only the intervals that were recorded" {
     (0, "total,,0,0,0.00,0.00,0.00,0.00,0.00,0.00"),
     (1, "total,,0,120,3030.00,2715.00,0.00,315.00,315.00,0.00"),
   )
-  result = run_on(three_teams()[..=intervals], "score r.jsonl")
+  result = run_on(file_of(three_teams()[..=intervals]), "score r.jsonl")
   expect result.exit_code == 0 and result.stdout.lines().last() == total
   expect result.stdout.lines()[1..4].map(line => line[..3]) == ["1,1", "1,2", "1,3"]
   expect result.stderr == "coordinator: only {intervals} of 3 intervals were recorded\n"
@@ -130,7 +131,7 @@ test "a recording that can't be trusted gets no table, only the replay's message
     ([lines[0], lines[1], altered, lines[3]], "r.jsonl", 1, "interval 2: the recorded"),
     ([lines[0], lines[1], altered], "r.jsonl", 1, "interval 2: the recorded"),
   )
-  result = run_on(recorded, "score {file}{each("", " --unit 2", " --unit 4")}")
+  result = run_on(file_of(recorded), "score {file}{each("", " --unit 2", " --unit 4")}")
   expect result.exit_code == code and result.stderr.contains(complaint)
-  expect result == CommandResult { ..run_on(recorded, "replay {file}"), stdout: "" }
+  expect result == CommandResult { ..run_on(file_of(recorded), "replay {file}"), stdout: "" }
 }

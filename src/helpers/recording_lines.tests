@@ -1,21 +1,6 @@
-// Helpers for tests that write a recording by hand, and run the real main on it.
-import server/scenarios { CommandResult, run_command, write_file }
-import ./main
+// Writes recordings by hand.
 
-// Runs a command on a machine where r.jsonl has these lines.
-pub fn run_on(lines: [Text], command: Str) -> CommandResult {
-  run_on_file(lines.map(line => "{line}\n").join(""), command)
-}
-
-pub fn run_on_file(contents: [u8], command: Str) -> CommandResult {
-  var result = CommandResult {}
-  scenarios.run(main.main, autostart: false, () => {
-    write_file("r.jsonl", contents)
-    result = run_command(command)
-  })
-
-  result
-}
+pub fn file_of(lines: [Text]) -> Text { lines.map(line => "{line}\n").join("") }
 
 // A recording's line for one interval. Each unit has its number, the blocks that it bid if it wrote
 // anything, its dispatch and its status.
