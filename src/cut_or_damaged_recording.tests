@@ -1,7 +1,7 @@
-// These tests replay and score recordings that end in mid-line, as after a full disk.
+// Tests the reading of recordings that are cut short, as after a full disk, or damaged.
 import exec { Script }
 import server/scenarios { CommandResult }
-import ./helpers/commands { play_game, run_on, with_game }
+import ./helpers/commands { play_game, played_game, run_on, with_game }
 import ./helpers/recording_lines { round }
 
 with scenarios
@@ -58,6 +58,19 @@ test "a game that was cut off in mid-line is replayed as far as its whole interv
       """,
     stderr: notices,
   }
+}
+
+test "a recording that's cut short is replayed as far as it goes" {
+  (log, recorded) = played_game()
+  first_interval = log.lines()[..6].join("\n") + "\n"
+  expect run_on(recorded.lines()[..2].join("\n"), "replay r.jsonl") == CommandResult {
+    stdout: first_interval,
+    stderr: "coordinator: only 1 of 2 intervals were recorded\n",
+  }
+
+  torn = run_on(recorded[..recorded.size - 5], "replay r.jsonl")
+  expect torn.exit_code == 0 and torn.stdout == first_interval
+  expect torn.stderr.contains("line 3 was cut short")
 }
 
 // Returns the recording of two intervals, whose agent writes `chatter` to both streams in the
@@ -117,6 +130,20 @@ test "a cut recording counts as its whole intervals, whatever an agent wrote" (
   recorded = recording_with(chatter)
   after_first_line = recorded.size - recorded.lines()[0].size
   check_cut(recorded, recorded.size - Int(lost_bytes) % (after_first_line + 1))
+}
+
+test "a recording with an interval out of place or an unknown field is damaged" {
+  (_, recorded) = played_game()
+  lines = recorded.lines()
+  (edited, complaint) = each(
+    ("{lines[0]}\n{lines[2]}\n", "line 2 is damaged: interval 2 doesn't belong there"),
+    (recorded.replace("[80,120]", "[80]"), "line 3 is damaged: interval 2 doesn't belong there"),
+    (recorded.replace(`"trip"`, `"trap"`), "line 2 is damaged"),
+    ("", "line 1 is damaged: it's missing"),
+  )
+  result = run_on(edited, "replay r.jsonl")
+  expect result.exit_code == 1 and result.stderr.contains(complaint)
+  expect run_on(edited, "replay missing.jsonl").exit_code == 2
 }
 
 test "any other bad line is damage" {

@@ -1,0 +1,118 @@
+// Tests the replay command: the log that it prints, and the intervals that it finds to differ.
+import server/scenarios { CommandResult, run_command }
+import ./helpers/commands { play_game, played_game, run_on, with_game }
+
+with scenarios
+
+test "a replay prints the game's log again, without starting an agent" {
+  with_game(() => {
+    (log, _) = play_game()
+    expect run_command("replay r.jsonl") == CommandResult { stdout: log }
+    expect Exec.calls.size == 2
+  })
+}
+
+test "a recording from an older version replays, and is logged by today's rules" {
+  // This agent's second bid was joined to its first. The instructions that followed stand.
+  recorded = """
+    \{"game":\{"bid_window_ms":700,"demand_mw":[40,40],"units":[\{"number":1,"capacity_mw":50,"command":["a"]}]}}
+    \{"interval":1,"events":[\{"unit":1,"after_ms":700,"action":\{"unfinished":"bid 1 50@10"}}],"instructions":[\{"interval":1,"unit":1,"mw":0,"trip":"silent"}]}
+    \{"interval":2,"events":[\{"unit":1,"after_ms":1,"action":\{"wrote":"bid 1 50@10bid 2 50@10"}}],"instructions":[\{"interval":2,"unit":1,"mw":0,"trip":"silent"}]}
+    """
+  result = run_on(recorded, "replay r.jsonl")
+  expect result.exit_code == 0 and result.stderr == ""
+  expect result.stdout.trim_end() == """
+    warn: trip interval=1 unit=1 reason=silent detail="no bid within 700 ms, and its last output has no line feed"
+    info: dispatch interval=1 unit=1 mw=0
+    warn: cleared interval=1 demand_mw=40 shortfall_mw=40 price=none spare_mw=0 largest_unit_mw=0 reserve=short
+    warn: trip interval=2 unit=1 reason=silent detail="no bid within 700 ms"
+    warn: late interval=2 unit=1 for_interval=1 after_ms=1
+    info: dispatch interval=2 unit=1 mw=0
+    warn: cleared interval=2 demand_mw=40 shortfall_mw=40 price=none spare_mw=0 largest_unit_mw=0 reserve=short
+    """
+}
+
+test "a replay applies the recorded price cap" {
+  recorded = [
+    `{"game": {"bid_window_ms": 500, "demand_mw": [60], "price_cap": 99.5, "units": [`,
+    `{"number": 1, "capacity_mw": 50, "command": ["agent"]},`,
+    `{"number": 2, "capacity_mw": 50, "command": ["agent"]},`,
+    `{"number": 3, "capacity_mw": 50, "command": ["agent"]},`,
+    `{"number": 4, "capacity_mw": 50, "command": ["agent"]}]}}`,
+    "\n",
+    `{"interval": 1, "events": [`,
+    `{"unit": 1, "after_ms": 5, "action": {"wrote": "bid 1 50@99.50"}},`,
+    `{"unit": 2, "after_ms": 5, "action": {"wrote": "bid 1 10@5 10@100 10@120.5 10@110"}},`,
+    `{"unit": 3, "after_ms": 5, "action": {"wrote": "bid 1 50@5 0@99.51"}},`,
+    `{"unit": 4, "after_ms": 5, "action": {"wrote": "bid 1 51@100"}}], "instructions": [`,
+    `{"interval": 1, "unit": 1, "mw": 50, "clearing_price": 99.5},`,
+    `{"interval": 1, "unit": 2, "mw": 0, "clearing_price": 99.5, "trip": "garbled"},`,
+    `{"interval": 1, "unit": 3, "mw": 0, "clearing_price": 99.5, "trip": "garbled"},`,
+    `{"interval": 1, "unit": 4, "mw": 0, "clearing_price": 99.5, "trip": "garbled"}]}`,
+  ].join("")
+  result = run_on(recorded, "replay r.jsonl")
+  expect result.exit_code == 0 and result.stderr == ""
+  expect result.stdout.trim_end() == """
+    info: bid interval=1 unit=1 offered_mw=50 after_ms=5
+    warn: trip interval=1 unit=2 reason=garbled detail="it bid 120.50, but the price cap is 99.50"
+    warn: trip interval=1 unit=3 reason=garbled detail="it bid 99.51, but the price cap is 99.50"
+    warn: trip interval=1 unit=4 reason=garbled detail="it bid 51 MW, but its capacity is 50 MW"
+    info: block interval=1 unit=1 price=99.50 offered_mw=50 used_mw=50
+    info: dispatch interval=1 unit=1 mw=50
+    info: dispatch interval=1 unit=2 mw=0
+    info: dispatch interval=1 unit=3 mw=0
+    info: dispatch interval=1 unit=4 mw=0
+    warn: cleared interval=1 demand_mw=60 shortfall_mw=10 price=99.50 spare_mw=0 largest_unit_mw=50 reserve=short
+    """
+}
+
+test "a replay works from the agents' outputs, and says if the instructions don't follow" {
+  (_, recorded) = played_game()
+  result = run_on(recorded.replace("oops", "bid 2 100@1"), "replay r.jsonl")
+  expect result.stdout.contains("dispatch interval=2 unit=2 mw=100\n")
+  expect result.exit_code == 1
+  expect result.stderr
+    == "coordinator: interval 2: the recorded instructions differ from the replay's\n"
+}
+
+test "a replay reports a change to any part of a recorded instruction" {
+  (log, recorded) = played_game()
+  coal = `{"interval":2,"unit":1,"mw":100,"clearing_price":35.50}`
+  gas = `{"interval":2,"unit":2,"mw":0,"clearing_price":35.50,"trip":"garbled"}`
+  (from, to) = each<(Text, Text)>(
+    (coal, coal.replace(`"interval":2`, `"interval":1`)),
+    (coal, coal.replace(`"unit":1`, `"unit":3`)),
+    (coal, coal.replace(`"mw":100`, `"mw":99`)),
+    (coal, coal.replace("35.50", "35.51")),
+    (coal, coal.replace(`,"clearing_price":35.50`, "")),
+    (coal, coal.replace("}", `,"trip":"silent"}`)),
+    (gas, gas.replace("garbled", "crashed")),
+    (gas, gas.replace(`,"trip":"garbled"`, "")),
+    (",{gas}", ""),
+    (gas, "{gas},{gas}"),
+  )
+  expect run_on(recorded.replace(from, to), "replay r.jsonl") == CommandResult {
+    exit_code: 1,
+    stdout: log,
+    stderr: "coordinator: interval 2: the recorded instructions differ from the replay's\n",
+  }
+}
+
+test "a replay reports every interval that differs" {
+  (_, recorded) = played_game()
+  expect run_on(recorded.replace(`"mw":0`, `"mw":1`), "replay r.jsonl").stderr.lines() == [
+    "coordinator: interval 1: the recorded instructions differ from the replay's",
+    "coordinator: interval 2: the recorded instructions differ from the replay's",
+  ]
+}
+
+test "a replay reports an interval that differs, even if a later line is damaged" {
+  (_, recorded) = played_game()
+  lines = recorded.lines()
+  altered = lines[1].replace(`"mw":80`, `"mw":79`)
+  damaged = each(lines[2].first_bytes(40), lines[1], "")
+  result = run_on("{lines[0]}\n{altered}\n{damaged}\n", "replay r.jsonl")
+  expect result.exit_code == 1
+  expect result.stderr.starts_with("coordinator: interval 1: the recorded instructions differ")
+  expect result.stderr.contains("line 3 is damaged")
+}
