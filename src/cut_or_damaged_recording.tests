@@ -2,6 +2,7 @@
 import exec { Script }
 import server/scenarios { CommandResult }
 import ./helpers/commands { play_game, played_game, run_on, with_game }
+import ./helpers/game_files { TestGame, coal_alone }
 import ./helpers/recording_lines { round }
 
 with scenarios
@@ -76,10 +77,9 @@ test "a recording that's cut short is replayed as far as it goes" {
 // Returns the recording of two intervals, whose agent writes `chatter` to both streams in the
 // second.
 fn recording_with(chatter: Str) -> Text {
-  file = `{"bid_window_ms": 500, "demand_mw": [40, 45], "trip_penalty": 7, "units": [`
-    + `{"number": 1, "capacity_mw": 50, "command": ["coal"]}]}`
+  game = TestGame { ..coal_alone, bid_window_ms: 500, demand_mw: [40, 45], trip_penalty: "7" }
   var recorded = ""
-  with_game(file, () => {
+  with_game(game.file(), () => {
     Exec.register("coal", Script {
       steps: [
         :stdout("bid 1 50@-2.5\n"),

@@ -1,7 +1,10 @@
 // These tests run the real main on a simulated machine, with scripted agents.
 import exec { Script }
 import server/scenarios { CommandResult, read_file, run_command, start_command, write_file }
-import ./helpers/commands { game_json, play_game, run_on, with_game }
+import ./helpers/commands { play_game, run_on, with_game }
+import ./helpers/game_files {
+  TestGame, TestUnit, coal_and_gas, coal_and_gas_with_costs, two_sleepers,
+}
 
 with scenarios
 
@@ -53,14 +56,13 @@ test "a game file that can't be used starts no agent" {
   })
 }
 
-fn game_with_window(window_ms: Int) -> Text {
-  "\{\"bid_window_ms\": {window_ms}, "
-    + `"demand_mw": [5], "units": [{"number": 1, "capacity_mw": 10, "command": ["true"]}]}`
+const one_quitter = TestGame {
+  demand_mw: [5],
+  units: [TestUnit { number: 1, capacity_mw: 10, command: "true" }],
 }
 
 test "a game with a huge bid window is refused" {
-  with_game(() => {
-    write_file("game.json", game_with_window(9_223_372_036_855))
+  with_game(TestGame { ..one_quitter, bid_window_ms: 9_223_372_036_855 }.file(), () => {
     Exec.register("true", Script { steps: [] })
     result = run_command("run game.json --record r.jsonl")
     expect result.exit_code == 2 and result.stdout == "" and result.stderr.contains("bid_window_ms")
@@ -71,9 +73,9 @@ test "a game with a huge bid window is refused" {
 // A window from 1 to 1,000,000,000 ms is played in full. Any other is refused in a game file, and
 // is damage in a recording.
 fn check_window(window_ms: Int) {
-  replayed = run_on("\{\"game\": {game_with_window(window_ms)}}\n", "replay r.jsonl")
-  with_game(() => {
-    write_file("game.json", game_with_window(window_ms))
+  game = TestGame { ..one_quitter, bid_window_ms: window_ms }
+  replayed = run_on("\{\"game\": {game.file()}}\n", "replay r.jsonl")
+  with_game(game.file(), () => {
     Exec.register("true", Script { steps: [] })
     live = start_command("run game.json --record r.jsonl")
     if 1 <= window_ms <= 1_000_000_000 {
@@ -94,25 +96,17 @@ test "the limits on the bid window are exact" {
 }
 
 test "a game whose costs don't add up is refused" {
-  with_game(() => {
-    write_file(
-      "short.json",
-      `{"bid_window_ms": 500, "demand_mw": [40], "units": [{"number": 1, "capacity_mw": 50,`
-        + `"command": ["true"], "cost": [{"mw": 20, "price": 10}, {"mw": 29, "price": 20}]}]}`,
-    )
-    result = run_command("run short.json --record r.jsonl")
+  short = TestUnit { number: 1, capacity_mw: 50, command: "true", cost: "20@10 29@20" }
+  with_game(TestGame { demand_mw: [40], units: [short] }.file(), () => {
+    result = run_command("run game.json --record r.jsonl")
     expect result.exit_code == 2 and result.stdout == "" and result.stderr.contains("cost")
     expect read_file("r.jsonl") is none
   })
 }
 
-fn game_with_adder(adder: Str) -> Text {
-  game_json.replace(" ", "").replace(`"units"`, "\"scarcity_adder\":{adder},\"units\"")
-}
-
 test "a game whose scarcity adder is negative or has part of a cent is refused" {
-  with_game(() => {
-    write_file("game.json", game_with_adder(each("-0.01", "25.505")))
+  game = TestGame { ..coal_and_gas, scarcity_adder: each<Text>("-0.01", "25.505") }
+  with_game(game.file(:compact), () => {
     result = run_command("run game.json --record r.jsonl")
     expect result.exit_code == 2 and result.stdout == ""
     expect result.stderr.contains("scarcity_adder")
@@ -121,8 +115,7 @@ test "a game whose scarcity adder is negative or has part of a cent is refused" 
 }
 
 test "agents are told the price with the adder, and get no new line" {
-  with_game(() => {
-    write_file("game.json", game_with_adder("25.50"))
+  with_game(TestGame { ..coal_and_gas, scarcity_adder: "25.50" }.file(:compact), () => {
     (log, recorded) = play_game()
     expect Exec.stdin_of(0).lines() == [
       "unit 1 100",
@@ -137,14 +130,8 @@ test "agents are told the price with the adder, and get no new line" {
   })
 }
 
-const priced_game_json = `{"bid_window_ms":1000,"demand_mw":[40,40],"price_cap":300.00,`
-  + `"trip_penalty":100.00,"units":[{"number":1,"capacity_mw":50,"command":["coal"],`
-  + `"cost":[{"mw":20,"price":42.50},{"mw":30,"price":28.00}]},`
-  + `{"number":2,"capacity_mw":60,"command":["gas"],"cost":[{"mw":60,"price":35.00}]}]}`
-
 test "each time that an agent starts, it's told the cap and only its own costs" {
-  with_game(() => {
-    write_file("game.json", priced_game_json)
+  with_game(coal_and_gas_with_costs.file(:compact), () => {
     Exec.register("gas", Script { steps: [:read_until("forecast"), :sleep(10ms)] })
     _ = play_game()
     expect Exec.stdin_of(0).starts_with("unit 1 50\ncap 300.00\ncost 20@42.50 30@28.00\nforecast 1")
@@ -154,8 +141,7 @@ test "each time that an agent starts, it's told the cap and only its own costs" 
 }
 
 test "a game in which every unit trips is scored" {
-  with_game(() => {
-    write_file("game.json", priced_game_json.replace("[40,40]", "[40]"))
+  with_game(TestGame { ..coal_and_gas_with_costs, demand_mw: [40] }.file(:compact), () => {
     Exec.register("gas", Script { steps: [] })
     _ = play_game()
     expect run_command("score r.jsonl").stdout.lines() == [
@@ -174,13 +160,16 @@ test "a game in which every unit trips is scored" {
 }
 
 test "amounts in quotes are played, recorded and scored as the numbers that they spell" {
-  with_game(() => {
-    write_file(
-      "game.json",
-      `{"bid_window_ms": 200, "demand_mw": [10], "price_cap": "1e2", "trip_penalty": "+7",`
-        + `"scarcity_adder": ".5", "units": [{"number": 1, "capacity_mw": 50, "command": ["coal"],`
-        + `"cost": [{"mw": 50, "price": "2e1"}]}]}`,
-    )
+  quoted = TestGame {
+    bid_window_ms: 200,
+    demand_mw: [10],
+    price_cap: `"1e2"`,
+    trip_penalty: `"+7"`,
+    scarcity_adder: `".5"`,
+    units: [TestUnit { number: 1, capacity_mw: 50, command: "coal", cost: `50@"2e1"` }],
+  }
+
+  with_game(quoted.file(), () => {
     Exec.register("coal", Script { steps: [:read_to_end] })
     (log, recorded) = play_game()
     expect log.lines() == [
@@ -199,38 +188,18 @@ test "amounts in quotes are played, recorded and scored as the numbers that they
   })
 }
 
-const laid_out_game = """
-  \{
-    "bid_window_ms": 200,
-    "demand_mw": [60],
-    "price_cap": 300,
-    "trip_penalty": 250.50,
-    "units": [
-      \{"number": 1, "capacity_mw": 50, "command": ["sleep", "5"],
-        "cost": [\{"mw": 50, "price": 20}]},
-      \{"number": 2, "capacity_mw": 50, "command": ["sleep", "5"],
-        "cost": [\{"mw": 30, "price": 32}, \{"mw": 20, "price": 45}]}
-    ]
-  }
-  """
-
 test "a mistyped name in the game file is reported where it was written" {
-  with_quotes = laid_out_game.replace("300", `"3e2"`).replace("32", `"+32"`)
+  plain = two_sleepers.file(:lines)
+  with_quotes = plain.replace("300", `"3e2"`).replace("32", `"+32"`)
   (file, complaint) = each<(Text, Text)>(
+    (plain.replace("trip_penalty", "fine"), "line 5: the name at column 3 isn't allowed here"),
+    (plain.replace("trip_penalty", `fi\"ne`), "line 5: the name at column 3 isn't allowed here"),
     (
-      laid_out_game.replace("trip_penalty", "fine"),
-      "line 5: the name at column 3 isn't allowed here",
-    ),
-    (
-      laid_out_game.replace("trip_penalty", `fi\"ne`),
-      "line 5: the name at column 3 isn't allowed here",
-    ),
-    (
-      laid_out_game.replace(`"number": 2,`, `"number": 2, "team": "blue",`),
+      plain.replace(`"number": 2,`, `"number": 2, "team": "blue",`),
       `"units[1]": line 9: the name at column 19 isn't allowed here`,
     ),
     (
-      laid_out_game.replace(`"price": 45`, `"prize": 45`),
+      plain.replace(`"price": 45`, `"prize": 45`),
       `"units[1].cost[1]": line 10: prize isn't allowed here. Did you mean price?`,
     ),
     (
@@ -243,8 +212,7 @@ test "a mistyped name in the game file is reported where it was written" {
       "line 1: the name at column 87 isn't allowed here",
     ),
   )
-  with_game(() => {
-    write_file("game.json", file)
+  with_game(file, () => {
     expect run_command("run game.json --record r.jsonl")
       == CommandResult { exit_code: 2, stderr: "coordinator: game.json: {complaint}\n" }
     expect read_file("r.jsonl") is none and Exec.calls.is_empty()
@@ -252,11 +220,9 @@ test "a mistyped name in the game file is reported where it was written" {
 }
 
 test "a game file of several lines, with amounts in quotes, is played and scored" {
-  with_game(() => {
-    write_file(
-      "game.json",
-      laid_out_game.replace("300", `"3e2"`).replace("250.50", `"+250.5"`).replace("32", `"32."`),
-    )
+  plain = two_sleepers.file(:lines)
+  file = plain.replace("300", `"3e2"`).replace("250.50", `"+250.5"`).replace("32", `"32."`)
+  with_game(file, () => {
     Exec.register("sleep", Script { steps: [:read_to_end] })
     (log, _) = play_game()
     expect log.lines() == [
@@ -273,15 +239,6 @@ test "a game file of several lines, with amounts in quotes, is played and scored
       "2,1,1,0,0.00,0.00,250.50,-250.50,600.00,-850.50",
       "total,,2,0,0.00,0.00,501.00,-501.00,600.00,-1101.00",
     ]
-  })
-}
-
-test "the recording's first line has the game file's fields, and no others" {
-  with_game(() => {
-    file = each(priced_game_json, game_json.replace(" ", ""), game_with_adder("25.50"))
-    write_file("game.json", file)
-    (_, recorded) = play_game()
-    expect recorded.lines()[0] == "\{\"game\":{file}}"
   })
 }
 

@@ -2,19 +2,27 @@
 // src/cut_or_damaged_recording.tests.
 import exec { Script }
 import tasks
-import server/scenarios {
-  CommandResult, main_host, read_file, run_command, start_command, write_file,
-}
-import ./helpers/commands { game_json, with_game }
+import server/scenarios { CommandResult, main_host, read_file, run_command, start_command }
+import ./helpers/commands { play_game, with_game }
+import ./helpers/game_files { TestGame, coal_alone, coal_and_gas, coal_and_gas_with_costs }
 
 with scenarios
+
+test "the recording's first line has the game file's fields, and no others" {
+  with_adder = TestGame { ..coal_and_gas, scarcity_adder: "25.50" }
+  file = each(coal_and_gas_with_costs, coal_and_gas, with_adder).file(:compact)
+  with_game(file, () => {
+    (_, recorded) = play_game()
+    expect recorded.lines()[0] == "\{\"game\":{file}}"
+  })
+}
 
 test "the recording has what each agent wrote and was told" {
   with_game(() => {
     expect run_command("run game.json --record r.jsonl").exit_code == 0
     lines = (read_file("r.jsonl") else panic("there's no recording")).lines()
     expect lines.size == 3
-    expect json.decode<Header>(lines[0]).game == game.parse(game_json)
+    expect json.decode<Header>(lines[0]).game == game.parse(coal_and_gas.file())
 
     second = json.decode<Round>(lines[2])
     expect second.events.map(event => (event.unit, event.action)).sorted_by(pair => pair.0)
@@ -27,7 +35,7 @@ test "a file is never overwritten by a recording" {
   with_game(() => {
     result = run_command("run game.json --record game.json")
     expect result.exit_code == 2 and result.stderr.contains("exists")
-    expect read_file("game.json") == game_json
+    expect read_file("game.json") == coal_and_gas.file()
     expect Exec.calls.is_empty()
   })
 }
@@ -45,9 +53,6 @@ test "the game stops at an interval that can't be recorded, and doesn't instruct
   })
 }
 
-const lone_game_json = `{"bid_window_ms": 1000, "demand_mw": [40, 45, 50], "units": [`
-  + `{"number": 1, "capacity_mw": 50, "command": ["coal"]}]}`
-
 // Changes the recording in place, as another program could while the game has it open.
 fn edit_recording(change: fn(edit List<u8>)) {
   main_host().edit_disk(disk => {
@@ -57,8 +62,7 @@ fn edit_recording(change: fn(edit List<u8>)) {
 }
 
 test "the game stops if its recording is emptied, or gains a blank line" {
-  with_game(() => {
-    write_file("game.json", lone_game_json)
+  with_game(coal_alone.file(), () => {
     Exec.register("coal", Script { steps: [:read_to_end] })
     (is_emptied, logged_lines) = each((true, 3), (false, 6))
 
@@ -88,8 +92,7 @@ test "once a recording's length is changed, no further interval is logged or ins
   resize: Resize,
   padding: u8,
 ) {
-  with_game(() => {
-    write_file("game.json", lone_game_json)
+  with_game(coal_alone.file(), () => {
     Exec.register("coal", Script { steps: [:read_to_end] })
     scenarios.set_disk_fault(:slow(200ms), optional: true)
 

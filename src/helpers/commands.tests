@@ -2,16 +2,13 @@
 import exec { Script }
 import server/scenarios { CommandResult, read_file, read_file_bytes, run_command }
 import ../main
+import ./game_files { coal_and_gas }
 
 with scenarios
 
-pub const game_json = `{"bid_window_ms": 500, "demand_mw": [80, 120], "units": [`
-  + `{"number": 1, "capacity_mw": 100, "command": ["coal"]},`
-  + `{"number": 2, "capacity_mw": 100, "command": ["gas", "--team", "b"]}]}`
-
 // Runs `scene` on a machine where game.json is `file`, and two agents are installed. Coal answers
 // the first forecast too late, and gas garbles its answer to the second.
-pub fn with_game(file: Str = game_json, scene: fn()) {
+pub fn with_game(file: Str = coal_and_gas.file(), scene: fn()) {
   files: [(Str, [u8])] = [("game.json", file)]
   scenarios.run(main.main, autostart: false, files: files, () => {
     Exec.register("coal", Script {

@@ -1,0 +1,96 @@
+// Writes game files. It shares no code with the program, and holds each amount as it's spelled in
+// JSON, so that a test can write a wrong one.
+
+pub data TestUnit {
+  number: Int,
+  capacity_mw: Int = 100,
+  command: Text = "agent",  // with spaces between its words
+  cost: Text? = none,       // as in "20@42.50 30@28"
+}
+
+pub data TestGame {
+  bid_window_ms: Int = 500,
+  demand_mw: List<Int>,
+  price_cap: Text? = none,
+  trip_penalty: Text? = none,
+  scarcity_adder: Text? = none,
+  units: List<TestUnit>,
+}
+
+pub type Layout =
+  | one_line
+  | amounts_last  // one line, with the cap, the penalty and the adder after the units
+  | compact       // with no spaces, as in a recording
+  | lines         // as in demo/game.json, with a line for each field, each unit and each cost
+
+pub fn TestGame.file(self, layout: Layout = :one_line) -> Text {
+  timing: List<Text> = [
+    field("bid_window_ms", "{@bid_window_ms}"),
+    field("demand_mw", "{@demand_mw}"),
+  ]
+  amounts = [
+    ("price_cap", @price_cap),
+    ("trip_penalty", @trip_penalty),
+    ("scarcity_adder", @scarcity_adder),
+  ].filter_map(((name, amount)) => field(name, try amount))
+
+  if layout is :lines {
+    units = @units.map(unit => "    {unit.json(before_cost: "\n      ")}").join(",\n")
+    fields = timing + amounts + [field("units", "[\n{units}\n  ]")]
+    return "\{\n  {fields.join(",\n  ")}\n}"
+  }
+
+  units = field("units", "[{@units.map(unit => unit.json(before_cost: " ")).join(", ")}]")
+  fields = if layout is :amounts_last {
+    timing + [units] + amounts
+  } else {
+    timing + amounts + [units]
+  }
+
+  line = "\{{fields.join(", ")}}"
+  if layout is :compact { line.replace(" ", "") } else { line }
+}
+
+fn TestUnit.json(self, before_cost: Str) -> Text {
+  words = @command.words().map(word => "\"{word}\"").join(", ")
+  start = "\{\"number\": {@number}, \"capacity_mw\": {@capacity_mw}, \"command\": [{words}]"
+  cost = @cost else return "{start}}"
+  blocks = cost.words().map(block => "\{\"mw\": {block.replace("@", `, "price": `)}}")
+  "{start},{before_cost}\"cost\": [{blocks.join(", ")}]}"
+}
+
+fn field(name: Str, value: Str) -> Text { "\"{name}\": {value}" }
+
+// The usual game. `with_game` installs its agents.
+pub const coal_and_gas = TestGame {
+  demand_mw: [80, 120],
+  units: [TestUnit { number: 1, command: "coal" }, TestUnit { number: 2, command: "gas --team b" }],
+}
+
+pub const coal_and_gas_with_costs = TestGame {
+  bid_window_ms: 1000,
+  demand_mw: [40, 40],
+  price_cap: "300.00",
+  trip_penalty: "100.00",
+  units: [
+    TestUnit { number: 1, capacity_mw: 50, command: "coal", cost: "20@42.50 30@28.00" },
+    TestUnit { number: 2, capacity_mw: 60, command: "gas", cost: "60@35.00" },
+  ],
+}
+
+pub const coal_alone = TestGame {
+  bid_window_ms: 1000,
+  demand_mw: [40, 45, 50],
+  units: [TestUnit { number: 1, capacity_mw: 50, command: "coal" }],
+}
+
+pub const two_sleepers = TestGame {
+  bid_window_ms: 200,
+  demand_mw: [60],
+  price_cap: "300",
+  trip_penalty: "250.50",
+  units: [
+    TestUnit { number: 1, capacity_mw: 50, command: "sleep 5", cost: "50@20" },
+    TestUnit { number: 2, capacity_mw: 50, command: "sleep 5", cost: "30@32 20@45" },
+  ],
+}
