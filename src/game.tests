@@ -1,35 +1,5 @@
 import ./protocol
-
-const valid = """
-  \{
-    "bid_window_ms": 500,
-    "demand_mw": [120, 0],
-    "units": [
-      \{"number": 4, "capacity_mw": 100, "command": ["python3", "coal.py"]},
-      \{"number": 2, "capacity_mw": 50, "command": ["./gas"]}
-    ]
-  }
-  """
-
-const with_costs = """
-  \{
-    "bid_window_ms": 500,
-    "demand_mw": [120, 0],
-    "price_cap": 300,
-    "trip_penalty": 250.50,
-    "units": [
-      \{"number": 4, "capacity_mw": 100, "command": ["./coal"],
-        "cost": [\{"mw": 40, "price": 300}, \{"mw": 0, "price": 7}, \{"mw": 60, "price": -2.5}]},
-      \{"number": 2, "capacity_mw": 50, "command": ["./gas"], "cost": [\{"mw": 50, "price": 28}]}
-    ]
-  }
-  """
-
-// Returns what's wrong with a valid game once `from` is replaced by `to`.
-fn problem_with(from: Str, to: Str, file: Str = valid) -> Text {
-  _ = parse(file.replace(from, to)) catch e { return "{e}" }
-  "nothing"
-}
+import ./helpers/game_files { problem_with, valid, with_costs }
 
 test "a game file is read" {
   expect parse(valid) == Game {
@@ -43,14 +13,16 @@ test "a game file is read" {
 }
 
 test "a mistake in a game file is pointed out" {
-  expect problem_with(`"number": 4`, `"number": 2`).contains("two units have the same number")
-  expect problem_with(`"number": 4`, `"number": 0`).contains("units[0].number")
-  expect problem_with(`["./gas"]`, "[]").contains("has to name a program")
-  expect problem_with("120", "120.5").contains("demand_mw[0]")
-  expect problem_with("120", "-1").contains("demand_mw[0]")
-  expect problem_with("500", "0").contains("bid_window_ms")
-  expect problem_with("capacity_mw", "capacity").contains("capacity")
-  expect problem_with("500,", `500, "price_limit": 90,`).contains("isn't allowed here")
+  expect problem_with(valid.replace(`"number": 4`, `"number": 2`))
+    .contains("two units have the same number")
+  expect problem_with(valid.replace(`"number": 4`, `"number": 0`)).contains("units[0].number")
+  expect problem_with(valid.replace(`["./gas"]`, "[]")).contains("has to name a program")
+  expect problem_with(valid.replace("120", "120.5")).contains("demand_mw[0]")
+  expect problem_with(valid.replace("120", "-1")).contains("demand_mw[0]")
+  expect problem_with(valid.replace("500", "0")).contains("bid_window_ms")
+  expect problem_with(valid.replace("capacity_mw", "capacity")).contains("capacity")
+  expect problem_with(valid.replace("500,", `500, "price_limit": 90,`))
+    .contains("isn't allowed here")
 }
 
 test "a price cap is in whole cents, and isn't negative" {
@@ -58,7 +30,7 @@ test "a price cap is in whole cents, and isn't negative" {
   expect parse(valid.replace("500,", "500, \"price_cap\": {written},")).price_cap == cap
 
   wrong = each("-0.01", "300.001", "1e30", "true")
-  expect problem_with("500,", "500, \"price_cap\": {wrong},").contains("price_cap")
+  expect problem_with(valid.replace("500,", "500, \"price_cap\": {wrong},")).contains("price_cap")
 }
 
 test "a scarcity adder is in whole cents, isn't negative, and may be larger than the cap" {
@@ -67,7 +39,8 @@ test "a scarcity adder is in whole cents, isn't negative, and may be larger than
   expect parse(file).scarcity_adder == adder
 
   wrong = each("-0.01", "25.505", "1e30", "true", `"lots"`, "[25]")
-  expect problem_with("500,", "500, \"scarcity_adder\": {wrong},").contains("scarcity_adder")
+  expect problem_with(valid.replace("500,", "500, \"scarcity_adder\": {wrong},"))
+    .contains("scarcity_adder")
 }
 
 test "costs and a trip penalty are read" {
@@ -78,7 +51,7 @@ test "costs and a trip penalty are read" {
 }
 
 test "a mistake in the costs or the penalty is pointed out, by its field" {
-  gas_cost = `, "cost": [{"mw": 50, "price": 28}]`
+  gas_cost = ",\n      " + `"cost": [{"mw": 50, "price": 28}]`
   (from, to, complaint) = each<(Str, Str, Str)>(
     ("250.50", "-0.01", `"trip_penalty": can't be negative`),
     ("250.50", "250.505", "trip_penalty"),
@@ -93,7 +66,7 @@ test "a mistake in the costs or the penalty is pointed out, by its field" {
     ("28", "300.01", "a unit's cost has a price above the price_cap"),
     (`"price": 7`, `"price": 300.01`, "a unit's cost has a price above the price_cap"),
   )
-  expect problem_with(from, to, with_costs).contains(complaint)
+  expect problem_with(with_costs.replace(from, to)).contains(complaint)
 }
 
 table Sign | text: Str {
@@ -131,15 +104,15 @@ fn check_quoted(spelling: Str) {
       expect parse(valid.replace("500,", "{to}{quoted},"))
         == parse(valid.replace("500,", "{to}{amount},"))
     } else {
-      expect problem_with("500,", "{to}{quoted},").contains(field)
+      expect problem_with(valid.replace("500,", "{to}{quoted},")).contains(field)
     }
   }
 
   for (cost, field) in [("-2.5", "units[0].cost[2].price"), ("28", "units[1].cost[0].price")] {
     match price {
-      none => expect problem_with(cost, quoted, with_costs).contains(field)
+      none => expect problem_with(with_costs.replace(cost, quoted)).contains(field)
       some(amount) if amount > 300 => {
-        expect problem_with(cost, quoted, with_costs).contains("above the price_cap")
+        expect problem_with(with_costs.replace(cost, quoted)).contains("above the price_cap")
       }
       some(amount) => {
         expect parse(with_costs.replace(cost, quoted))
@@ -171,5 +144,5 @@ test "quotes change nothing but an amount" {
     ("250.50", `"+5", "trip_penalty": "+6"`, `"trip_penalty": appears twice`),
     ("./gas", `\ud83d`, "has half of a surrogate pair"),
   )
-  expect problem_with(from, to, with_costs).contains(complaint)
+  expect problem_with(with_costs.replace(from, to)).contains(complaint)
 }

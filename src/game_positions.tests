@@ -4,6 +4,7 @@ import json
 import sim
 import ./dispatch { Price }
 import ./game
+import ./helpers/game_files { problem_with }
 
 // A game's tokens, with $ for each amount. The commands hold text that could be taken for names,
 // amounts or the end of a string.
@@ -57,11 +58,6 @@ fn Layout.spoil(self, replaced: Int, mistake: Str) -> Spoiled {
     line: lines.size,
     column: lines[lines.size - 1].char_count() + 1,
   }
-}
-
-fn problem_with(file: Str) -> Text {
-  _ = game.parse(file) catch e { return "{e}" }
-  "nothing"
 }
 
 const unknown_names: List<Text> = [

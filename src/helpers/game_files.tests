@@ -1,5 +1,6 @@
-// Writes game files. It shares no code with the program, and holds each amount as it's spelled in
+// Writes game files, without the program's own encoder. Each amount is held as it's spelled in
 // JSON, so that a test can write a wrong one.
+import ../game
 
 pub data TestUnit {
   number: Int,
@@ -61,6 +62,12 @@ fn TestUnit.json(self, before_cost: Str) -> Text {
 
 fn field(name: Str, value: Str) -> Text { "\"{name}\": {value}" }
 
+// Returns the message with which a game file is refused.
+pub fn problem_with(file: Str) -> Text {
+  _ = game.parse(file) catch e { return "{e}" }
+  "nothing"
+}
+
 // The usual game. `with_game` installs its agents.
 pub const coal_and_gas = TestGame {
   demand_mw: [80, 120],
@@ -94,3 +101,22 @@ pub const two_sleepers = TestGame {
     TestUnit { number: 2, capacity_mw: 50, command: "sleep 5", cost: "30@32 20@45" },
   ],
 }
+
+// Tests of reading a game file spoil these two, by replacing a part of their text.
+pub const valid = TestGame {
+  demand_mw: [120, 0],
+  units: [
+    TestUnit { number: 4, command: "python3 coal.py" },
+    TestUnit { number: 2, capacity_mw: 50, command: "./gas" },
+  ],
+}.file(:lines)
+
+pub const with_costs = TestGame {
+  demand_mw: [120, 0],
+  price_cap: "300",
+  trip_penalty: "250.50",
+  units: [
+    TestUnit { number: 4, command: "./coal", cost: "40@300 0@7 60@-2.5" },
+    TestUnit { number: 2, capacity_mw: 50, command: "./gas", cost: "50@28" },
+  ],
+}.file(:lines)
