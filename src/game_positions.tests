@@ -1,13 +1,46 @@
 // Every line and column in a message about a game file is that of the mistake, in the file as it
-// was written. These tests lay a file out themselves, so they know where each token is.
+// was written.
 import json
 import sim
+import server/scenarios { CommandResult, read_file, run_command }
 import ./dispatch { Price }
 import ./game
-import ./helpers/game_files { problem_with }
+import ./helpers/commands { with_game }
+import ./helpers/game_files { problem_with, two_sleepers }
 
-// A game's tokens, with $ for each amount. The commands hold text that could be taken for names,
-// amounts or the end of a string.
+test "a mistyped name in the game file is reported where it was written" with scenarios {
+  plain = two_sleepers.file(:lines)
+  with_quotes = plain.replace("300", `"3e2"`).replace("32", `"+32"`)
+  (file, complaint) = each<(Text, Text)>(
+    (plain.replace("trip_penalty", "fine"), "line 5: the name at column 3 isn't allowed here"),
+    (plain.replace("trip_penalty", `fi\"ne`), "line 5: the name at column 3 isn't allowed here"),
+    (
+      plain.replace(`"number": 2,`, `"number": 2, "team": "blue",`),
+      `"units[1]": line 9: the name at column 19 isn't allowed here`,
+    ),
+    (
+      plain.replace(`"price": 45`, `"prize": 45`),
+      `"units[1].cost[1]": line 10: prize isn't allowed here. Did you mean price?`,
+    ),
+    (
+      with_quotes.replace(`"price": 45`, `"dollars": 45`),
+      `"units[1].cost[1]": line 10: the name at column 55 isn't allowed here`,
+    ),
+    (
+      `{"bid_window_ms": 200, "demand_mw": [60], "price_cap": "1e2", "scarcity_adder": ".5", `
+        + `"fine": 7, "units": []}`,
+      "line 1: the name at column 87 isn't allowed here",
+    ),
+  )
+  with_game(file, () => {
+    expect run_command("run game.json --record r.jsonl")
+      == CommandResult { exit_code: 2, stderr: "coordinator: game.json: {complaint}\n" }
+    expect read_file("r.jsonl") is none and Exec.calls.is_empty()
+  })
+}
+
+// The tests below lay these tokens out themselves, so they know where each one is. $ stands for an
+// amount. The commands hold text that could be taken for names, amounts or the end of a string.
 const template = `{ "units" : [ `
   + `{ "number" : 1 , "command" : [ "é😀" , "\u00e9\/" , "price" , "+5" ] , "capacity_mw" : 50 , `
   + `"cost" : [ { "price" : $ , "mw" : 30 } , { "mw" : 20 , "pr\u0069ce" : $ } ] } , `
