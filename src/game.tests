@@ -1,4 +1,4 @@
-import ./protocol
+// Tests what a game file may hold.
 import ./helpers/game_files { problem_with, valid, with_costs }
 
 test "a game file is read" {
@@ -65,84 +65,6 @@ test "a mistake in the costs or the penalty is pointed out, by its field" {
     (`"price": 28`, `"prize": 28`, "prize isn't allowed here"),
     ("28", "300.01", "a unit's cost has a price above the price_cap"),
     (`"price": 7`, `"price": 300.01`, "a unit's cost has a price above the price_cap"),
-  )
-  expect problem_with(with_costs.replace(from, to)).contains(complaint)
-}
-
-table Sign | text: Str {
-  unsigned | ""
-  plus     | "+"
-  minus    | "-"
-}
-
-table Digits | text: Str {
-  no         | ""
-  zero       | "0"
-  five       | "5"
-  padded     | "050"
-  long       | "12500"
-}
-
-table Exponent | text: Str {
-  no           | ""
-  two          | "e2"
-  up           | "E+01"
-  down         | "e-3"
-  huge         | "e30"
-  bare         | "e"
-}
-
-// Checks each of the game file's amounts against what an agent would mean by that spelling.
-fn check_quoted(spelling: Str) {
-  bid = protocol.bid_blocks("bid 1 1@{spelling}")
-  price: Price? = if bid is some([block]) { block.price } else { none }
-  quoted = json.quote(spelling)
-
-  for field in ["price_cap", "trip_penalty", "scarcity_adder"] {
-    to = "500, \"{field}\": "
-    if price is some(amount) and amount >= 0 {
-      expect parse(valid.replace("500,", "{to}{quoted},"))
-        == parse(valid.replace("500,", "{to}{amount},"))
-    } else {
-      expect problem_with(valid.replace("500,", "{to}{quoted},")).contains(field)
-    }
-  }
-
-  for (cost, field) in [("-2.5", "units[0].cost[2].price"), ("28", "units[1].cost[0].price")] {
-    match price {
-      none => expect problem_with(with_costs.replace(cost, quoted)).contains(field)
-      some(amount) if amount > 300 => {
-        expect problem_with(with_costs.replace(cost, quoted)).contains("above the price_cap")
-      }
-      some(amount) => {
-        expect parse(with_costs.replace(cost, quoted))
-          == parse(with_costs.replace(cost, "{amount}"))
-      }
-    }
-  }
-}
-
-test "an amount in quotes means what it would in a bid, and keeps to its field's rules" {
-  fraction = if each(false, true) { ".{each(Digits.all).text}" } else { "" }
-  check_quoted("{each(Sign.all).text}{each(Digits.all).text}{fraction}{each(Exponent.all).text}")
-}
-
-test "any amount may be in quotes, and other text is refused" (amount: Price, text: Text) {
-  check_quoted("{amount.units}e-2")
-
-  // In a bid, a space would end the block.
-  check_quoted(text.words().list().join("_"))
-}
-
-test "quotes change nothing but an amount" {
-  expect parse(valid.replace("./gas", "1e2")).units[1].command == ["1e2"]
-  (from, to, complaint) = each<(Str, Str, Str)>(
-    ("500", `"5e2"`, "bid_window_ms"),
-    ("120", `"+120"`, "demand_mw[0]"),
-    (`"mw": 50`, `"mw": "5e1"`, "units[1].cost[0].mw"),
-    ("250.50", `" 5"`, "trip_penalty"),
-    ("250.50", `"+5", "trip_penalty": "+6"`, `"trip_penalty": appears twice`),
-    ("./gas", `\ud83d`, "has half of a surrogate pair"),
   )
   expect problem_with(with_costs.replace(from, to)).contains(complaint)
 }

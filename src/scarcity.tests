@@ -1,6 +1,7 @@
-// These tests take recordings that have a scarcity adder through the real main.
-import server/scenarios { CommandResult }
-import ./helpers/commands { run_on }
+// These tests take recordings and games that have a scarcity adder through the real main.
+import server/scenarios { CommandResult, run_command }
+import ./helpers/commands { play_game, run_on, with_game }
+import ./helpers/game_files { TestGame, coal_and_gas }
 import ./helpers/recording_lines { file_of, round }
 
 with scenarios
@@ -192,4 +193,20 @@ test "a team's statement shows the price with the adder" {
 
       """,
   }
+}
+
+test "agents are told the price with the adder, and get no new line" {
+  with_game(TestGame { ..coal_and_gas, scarcity_adder: "25.50" }.file(:compact), () => {
+    (log, recorded) = play_game()
+    expect Exec.stdin_of(0).lines() == [
+      "unit 1 100",
+      "forecast 1 80",
+      "dispatch 1 0 65.50 silent",
+      "forecast 2 120",
+      "dispatch 2 100 61.00 online",
+    ]
+
+    expect recorded.contains(`{"interval":1,"unit":2,"mw":80,"clearing_price":65.50}`)
+    expect run_command("replay r.jsonl") == CommandResult { stdout: log }
+  })
 }

@@ -1,6 +1,8 @@
 // These tests score recordings through the real main, on a simulated machine.
-import server/scenarios { CommandResult }
-import ./helpers/commands { run_on }
+import exec { Script }
+import server/scenarios { CommandResult, run_command }
+import ./helpers/commands { play_game, run_on, with_game }
+import ./helpers/game_files { TestGame, coal_and_gas_with_costs }
 import ./helpers/recording_lines { file_of, round }
 
 with scenarios
@@ -118,6 +120,25 @@ test "the benchmark covers only the intervals that were recorded" {
   expect result.exit_code == 0 and result.stdout.lines().last() == total
   expect result.stdout.lines()[1..4].map(line => line[..3]) == ["1,1", "1,2", "1,3"]
   expect result.stderr == "coordinator: only {intervals} of 3 intervals were recorded\n"
+}
+
+test "a game in which every unit trips is scored" {
+  with_game(TestGame { ..coal_and_gas_with_costs, demand_mw: [40] }.file(:compact), () => {
+    Exec.register("gas", Script { steps: [] })
+    _ = play_game()
+    expect run_command("score r.jsonl").stdout.lines() == [
+      "rank,unit,trips,mwh,revenue,cost,penalty,profit,benchmark,gain",
+      "1,2,1,0,0.00,0.00,100.00,-100.00,0.00,-100.00",
+      "2,1,1,0,0.00,0.00,100.00,-100.00,210.00,-310.00",
+      "total,,2,0,0.00,0.00,200.00,-200.00,210.00,-410.00",
+    ]
+
+    expect run_command("score r.jsonl --unit 1").stdout.lines()[1]
+      == "1,silent,none,0,0.00,0.00,100.00,-100.00,210.00,-310.00"
+    expect run_command("score r.jsonl --unit 2").stdout.lines()[1]
+      == "1,crashed,none,0,0.00,0.00,100.00,-100.00,0.00,-100.00"
+    expect Exec.calls.size == 2
+  })
 }
 
 test "a recording that can't be trusted gets no table, only the replay's messages and exit code" {

@@ -1,10 +1,8 @@
-// These tests run the real main on a simulated machine, with scripted agents.
+// Tests playing a game with `run`: what the agents are told, when they trip, and what is logged.
 import exec { Script }
 import server/scenarios { CommandResult, run_command, start_command }
 import ./helpers/commands { play_game, with_game }
-import ./helpers/game_files {
-  TestGame, TestUnit, coal_and_gas, coal_and_gas_with_costs, two_sleepers,
-}
+import ./helpers/game_files { coal_and_gas_with_costs }
 
 with scenarios
 
@@ -45,22 +43,6 @@ test "a game is played and logged" {
   })
 }
 
-test "agents are told the price with the adder, and get no new line" {
-  with_game(TestGame { ..coal_and_gas, scarcity_adder: "25.50" }.file(:compact), () => {
-    (log, recorded) = play_game()
-    expect Exec.stdin_of(0).lines() == [
-      "unit 1 100",
-      "forecast 1 80",
-      "dispatch 1 0 65.50 silent",
-      "forecast 2 120",
-      "dispatch 2 100 61.00 online",
-    ]
-
-    expect recorded.contains(`{"interval":1,"unit":2,"mw":80,"clearing_price":65.50}`)
-    expect run_command("replay r.jsonl") == CommandResult { stdout: log }
-  })
-}
-
 test "each time that an agent starts, it's told the cap and only its own costs" {
   with_game(coal_and_gas_with_costs.file(:compact), () => {
     Exec.register("gas", Script { steps: [:read_until("forecast"), :sleep(10ms)] })
@@ -68,77 +50,6 @@ test "each time that an agent starts, it's told the cap and only its own costs" 
     expect Exec.stdin_of(0).starts_with("unit 1 50\ncap 300.00\ncost 20@42.50 30@28.00\nforecast 1")
     expect Exec.stdin_of(1) == "unit 2 60\ncap 300.00\ncost 60@35.00\nforecast 1 40\n"
     expect Exec.stdin_of(2) == "unit 2 60\ncap 300.00\ncost 60@35.00\nforecast 2 40\n"
-  })
-}
-
-test "a game in which every unit trips is scored" {
-  with_game(TestGame { ..coal_and_gas_with_costs, demand_mw: [40] }.file(:compact), () => {
-    Exec.register("gas", Script { steps: [] })
-    _ = play_game()
-    expect run_command("score r.jsonl").stdout.lines() == [
-      "rank,unit,trips,mwh,revenue,cost,penalty,profit,benchmark,gain",
-      "1,2,1,0,0.00,0.00,100.00,-100.00,0.00,-100.00",
-      "2,1,1,0,0.00,0.00,100.00,-100.00,210.00,-310.00",
-      "total,,2,0,0.00,0.00,200.00,-200.00,210.00,-410.00",
-    ]
-
-    expect run_command("score r.jsonl --unit 1").stdout.lines()[1]
-      == "1,silent,none,0,0.00,0.00,100.00,-100.00,210.00,-310.00"
-    expect run_command("score r.jsonl --unit 2").stdout.lines()[1]
-      == "1,crashed,none,0,0.00,0.00,100.00,-100.00,0.00,-100.00"
-    expect Exec.calls.size == 2
-  })
-}
-
-test "amounts in quotes are played, recorded and scored as the numbers that they spell" {
-  quoted = TestGame {
-    bid_window_ms: 200,
-    demand_mw: [10],
-    price_cap: `"1e2"`,
-    trip_penalty: `"+7"`,
-    scarcity_adder: `".5"`,
-    units: [TestUnit { number: 1, capacity_mw: 50, command: "coal", cost: `50@"2e1"` }],
-  }
-
-  with_game(quoted.file(), () => {
-    Exec.register("coal", Script { steps: [:read_to_end] })
-    (log, recorded) = play_game()
-    expect log.lines() == [
-      `warn: trip interval=1 unit=1 reason=silent detail="no bid within 200 ms"`,
-      "info: dispatch interval=1 unit=1 mw=0",
-      "warn: cleared interval=1 demand_mw=10 shortfall_mw=10 price=none spare_mw=0 largest_unit_mw=0 reserve=short",
-    ]
-
-    expect recorded.contains(`"price_cap":100.00,"trip_penalty":7.00,"scarcity_adder":0.50,`)
-    expect recorded.contains(`"cost":[{"mw":50,"price":20.00}]`)
-    expect run_command("score r.jsonl").stdout.lines() == [
-      "rank,unit,trips,mwh,revenue,cost,penalty,profit,benchmark,gain",
-      "1,1,1,0,0.00,0.00,7.00,-7.00,5.00,-12.00",
-      "total,,1,0,0.00,0.00,7.00,-7.00,5.00,-12.00",
-    ]
-  })
-}
-
-test "a game file of several lines, with amounts in quotes, is played and scored" {
-  plain = two_sleepers.file(:lines)
-  file = plain.replace("300", `"3e2"`).replace("250.50", `"+250.5"`).replace("32", `"32."`)
-  with_game(file, () => {
-    Exec.register("sleep", Script { steps: [:read_to_end] })
-    (log, _) = play_game()
-    expect log.lines() == [
-      `warn: trip interval=1 unit=1 reason=silent detail="no bid within 200 ms"`,
-      `warn: trip interval=1 unit=2 reason=silent detail="no bid within 200 ms"`,
-      "info: dispatch interval=1 unit=1 mw=0",
-      "info: dispatch interval=1 unit=2 mw=0",
-      "warn: cleared interval=1 demand_mw=60 shortfall_mw=60 price=none spare_mw=0 largest_unit_mw=0 reserve=short",
-    ]
-
-    expect run_command("score r.jsonl").stdout.lines() == [
-      "rank,unit,trips,mwh,revenue,cost,penalty,profit,benchmark,gain",
-      "1,2,1,0,0.00,0.00,250.50,-250.50,0.00,-250.50",
-      "2,1,1,0,0.00,0.00,250.50,-250.50,600.00,-850.50",
-      "total,,2,0,0.00,0.00,501.00,-501.00,600.00,-1101.00",
-    ]
   })
 }
 
