@@ -2,20 +2,25 @@
 import exec { Script }
 import server/scenarios { CommandResult }
 import ./helpers/commands { play_game, played_game, run_on, with_game }
-import ./helpers/game_files { TestGame, coal_alone }
-import ./helpers/recording_lines { round }
+import ./helpers/game_files { TestGame, TestUnit, coal_alone }
+import ./helpers/recording_lines { file_of, header, round }
 
 with scenarios
 
-const header = `{"game": {"bid_window_ms": 1000000000, "demand_mw": [60, 80, 120], `
-  + `"trip_penalty": 100, "units": [`
-  + `{"number": 1, "capacity_mw": 100, "command": ["one"], "cost": [{"mw": 100, "price": 20}]}, `
-  + `{"number": 2, "capacity_mw": 100, "command": ["two"], "cost": [{"mw": 100, "price": 30}]}]}}`
+const first_line = header(TestGame {
+  bid_window_ms: 1_000_000_000,
+  demand_mw: [60, 80, 120],
+  trip_penalty: "100",
+  units: [
+    TestUnit { number: 1, command: "one", cost: "100@20" },
+    TestUnit { number: 2, command: "two", cost: "100@30" },
+  ],
+})
 
 fn two_of_three_intervals() -> Text {
   first = round(1, "25.0", [(1, "100@25", 60, "online"), (2, "100@30", 0, "online")])
   second = round(2, "40.0", [(1, none, 0, "silent"), (2, "100@40", 80, "online")])
-  "{header}\n{first}\n{second}\n"
+  file_of([first_line, first, second])
 }
 
 const part_of_third = `{"interval": 3, "events": [`
@@ -150,7 +155,7 @@ test "any other bad line is damage" {
   two = two_of_three_intervals()
   third = round(3, "35.0", [(1, "100@25", 100, "online"), (2, "100@35", 20, "online")])
   (contents, line) = each<(Text, Int)>(
-    (header[..header.size - 1], 1),
+    (first_line[..first_line.size - 1], 1),
     ("{two}{part_of_third}\n", 4),
     ("{two}\n{part_of_third}", 4),
     ("{two}{part_of_third}\n{third}", 4),

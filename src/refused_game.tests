@@ -4,6 +4,7 @@ import exec { Script }
 import server/scenarios { CommandResult, read_file, run_command, start_command, write_file }
 import ./helpers/commands { run_on, with_game }
 import ./helpers/game_files { TestGame, TestUnit, coal_and_gas }
+import ./helpers/recording_lines { file_of, header }
 
 with scenarios
 
@@ -55,7 +56,7 @@ test "a game with a huge bid window is refused" {
 // is damage in a recording.
 fn check_window(window_ms: Int) {
   game = TestGame { ..one_quitter, bid_window_ms: window_ms }
-  replayed = run_on("\{\"game\": {game.file()}}\n", "replay r.jsonl")
+  replayed = run_on(file_of([header(game)]), "replay r.jsonl")
   with_game(game.file(), () => {
     Exec.register("true", Script { steps: [] })
     live = start_command("run game.json --record r.jsonl")

@@ -1,6 +1,8 @@
 // Tests the replay command: the log that it prints, and the intervals that it finds to differ.
 import server/scenarios { CommandResult, run_command }
 import ./helpers/commands { play_game, played_game, run_on, with_game }
+import ./helpers/game_files { TestGame, plain_units }
+import ./helpers/recording_lines { file_of, header, round }
 
 with scenarios
 
@@ -33,23 +35,17 @@ test "a recording from an older version replays, and is logged by today's rules"
 }
 
 test "a replay applies the recorded price cap" {
-  recorded = [
-    `{"game": {"bid_window_ms": 500, "demand_mw": [60], "price_cap": 99.5, "units": [`,
-    `{"number": 1, "capacity_mw": 50, "command": ["agent"]},`,
-    `{"number": 2, "capacity_mw": 50, "command": ["agent"]},`,
-    `{"number": 3, "capacity_mw": 50, "command": ["agent"]},`,
-    `{"number": 4, "capacity_mw": 50, "command": ["agent"]}]}}`,
-    "\n",
-    `{"interval": 1, "events": [`,
-    `{"unit": 1, "after_ms": 5, "action": {"wrote": "bid 1 50@99.50"}},`,
-    `{"unit": 2, "after_ms": 5, "action": {"wrote": "bid 1 10@5 10@100 10@120.5 10@110"}},`,
-    `{"unit": 3, "after_ms": 5, "action": {"wrote": "bid 1 50@5 0@99.51"}},`,
-    `{"unit": 4, "after_ms": 5, "action": {"wrote": "bid 1 51@100"}}], "instructions": [`,
-    `{"interval": 1, "unit": 1, "mw": 50, "clearing_price": 99.5},`,
-    `{"interval": 1, "unit": 2, "mw": 0, "clearing_price": 99.5, "trip": "garbled"},`,
-    `{"interval": 1, "unit": 3, "mw": 0, "clearing_price": 99.5, "trip": "garbled"},`,
-    `{"interval": 1, "unit": 4, "mw": 0, "clearing_price": 99.5, "trip": "garbled"}]}`,
-  ].join("")
+  lines = [
+    header(TestGame { demand_mw: [60], price_cap: "99.5", units: plain_units(4, capacity_mw: 50) }),
+    round(1, "99.5", [
+      (1, "50@99.50", 50, "online"),
+      (2, "10@5 10@100 10@120.5 10@110", 0, "garbled"),
+      (3, "50@5 0@99.51", 0, "garbled"),
+      (4, "51@100", 0, "garbled"),
+    ]),
+  ]
+
+  recorded = file_of(lines).trim_suffix("\n")
   result = run_on(recorded, "replay r.jsonl")
   expect result.exit_code == 0 and result.stderr == ""
   expect result.stdout.trim_end() == """

@@ -1,23 +1,14 @@
 // These tests take recordings and games that have a scarcity adder through the real main.
 import server/scenarios { CommandResult, run_command }
 import ./helpers/commands { play_game, run_on, with_game }
-import ./helpers/game_files { TestGame, coal_and_gas }
-import ./helpers/recording_lines { file_of, round }
+import ./helpers/game_files { TestGame, TestUnit, coal_and_gas, plain_units }
+import ./helpers/recording_lines { file_of, header, round }
 
 with scenarios
 
-// A recording's first line, for a game with these fields and this many units of 100 MW.
-fn header(fields: Str, unit_count: Size) -> Text {
-  units = List.filled_by(unit_count, i => {
-    "\{\"number\": {i + 1}, \"capacity_mw\": 100, \"command\": [\"agent\"]}"
-  })
-
-  "\{\"game\": \{\"bid_window_ms\": 500, {fields}, \"units\": [{units.join(",")}]}}"
-}
-
 test "the adder comes in with the first megawatt that leaves the reserve short" {
   recorded = [
-    header(`"demand_mw": [200, 201], "scarcity_adder": 25.5`, 3),
+    header(TestGame { demand_mw: [200, 201], scarcity_adder: "25.5", units: plain_units(3) }),
     round(1, "42.0", [
       (1, "100@20", 100, "online"),
       (2, "100@42", 100, "online"),
@@ -61,7 +52,7 @@ test "the adder comes in with the first megawatt that leaves the reserve short" 
 
 test "the adder applies in a shortfall and to a negative price, but not when there's no price" {
   recorded = [
-    header(`"demand_mw": [250, 60, 60], "scarcity_adder": 25.5`, 2),
+    header(TestGame { demand_mw: [250, 60, 60], scarcity_adder: "25.5", units: plain_units(2) }),
     round(1, "115.5", [(1, "100@20", 100, "online"), (2, "60@90 0@200", 60, "online")]),
     round(2, "20.5", [(1, "100@-5", 60, "online"), (2, none, 0, "silent")]),
     round(3, "null", [(1, "", 0, "online"), (2, none, 0, "silent")]),
@@ -104,7 +95,7 @@ test "a recorded price that lacks the adder differs from its replay, unless the 
     ("0", "42.00", 0, ""),
   )
   recorded = [
-    header("\"demand_mw\": [80], \"scarcity_adder\": {adder}", 1),
+    header(TestGame { demand_mw: [80], scarcity_adder: adder, units: plain_units(1) }),
     round(1, "42.0", [(1, "100@42", 80, "online")]),
   ]
 
@@ -134,7 +125,12 @@ test "the adder stops at the cap, or at the highest price if there's no cap" {
     ("null", highest, "-92233720368547758.08", "-0.01"),
   )
   recorded = [
-    header("\"demand_mw\": [80], \"price_cap\": {cap}, \"scarcity_adder\": {adder}", 1),
+    header(TestGame {
+      demand_mw: [80],
+      price_cap: cap,
+      scarcity_adder: adder,
+      units: plain_units(1),
+    }),
     round(1, price, [(1, "100@{bid}", 80, "online")]),
   ]
 
@@ -143,14 +139,19 @@ test "the adder stops at the cap, or at the highest price if there's no cap" {
 }
 
 // The reserve is short when unit 2 trips in interval 2, and when unit 3 withholds in interval 3.
-fn three_teams() -> List<Text> {
+fn twice_short_of_reserve() -> List<Text> {
   [
-    `{"game": {"bid_window_ms": 500, "demand_mw": [150, 150, 150], "price_cap": 300,`
-      + `"trip_penalty": 100, "scarcity_adder": 25.5, "units": [`
-      + `{"number": 1, "capacity_mw": 100, "command": ["a"], "cost": [{"mw": 100, "price": 20}]},`
-      + `{"number": 2, "capacity_mw": 100, "command": ["a"], "cost": [{"mw": 100, "price": 30}]},`
-      + `{"number": 3, "capacity_mw": 100, "command": ["a"], "cost": [{"mw": 100, "price": 40}]}`
-      + `]}}`,
+    header(TestGame {
+      demand_mw: [150, 150, 150],
+      price_cap: "300",
+      trip_penalty: "100",
+      scarcity_adder: "25.5",
+      units: [
+        TestUnit { number: 1, command: "a", cost: "100@20" },
+        TestUnit { number: 2, command: "a", cost: "100@30" },
+        TestUnit { number: 3, command: "a", cost: "100@40" },
+      ],
+    }),
     round(1, "30.0", [
       (1, "100@20", 100, "online"),
       (2, "100@30", 50, "online"),
@@ -170,7 +171,7 @@ fn three_teams() -> List<Text> {
 }
 
 test "the score pays the price with the adder" {
-  expect run_on(file_of(three_teams()), "score r.jsonl") == CommandResult {
+  expect run_on(file_of(twice_short_of_reserve()), "score r.jsonl") == CommandResult {
     stdout: """
       rank,unit,trips,mwh,revenue,cost,penalty,profit,benchmark,gain
       1,1,0,300,15100.00,6000.00,0.00,9100.00,3000.00,6100.00
@@ -183,7 +184,7 @@ test "the score pays the price with the adder" {
 }
 
 test "a team's statement shows the price with the adder" {
-  expect run_on(file_of(three_teams()), "score r.jsonl --unit 2") == CommandResult {
+  expect run_on(file_of(twice_short_of_reserve()), "score r.jsonl --unit 2") == CommandResult {
     stdout: """
       interval,status,price,mwh,revenue,cost,penalty,profit,benchmark,gain
       1,online,30.00,50,1500.00,1500.00,0.00,0.00,0.00,0.00

@@ -2,21 +2,24 @@
 import exec { Script }
 import server/scenarios { CommandResult, run_command }
 import ./helpers/commands { play_game, run_on, with_game }
-import ./helpers/game_files { TestGame, coal_and_gas_with_costs }
-import ./helpers/recording_lines { file_of, round }
+import ./helpers/game_files { TestGame, TestUnit, coal_and_gas_with_costs }
+import ./helpers/recording_lines { file_of, header, round }
 
 with scenarios
 
 // Unit 1 withholds in interval 2, and unit 2 bids above the cap in interval 3.
 fn three_teams() -> List<Text> {
   [
-    `{"game": {"bid_window_ms": 500, "demand_mw": [120, 200, 130], "price_cap": 300,`
-      + `"trip_penalty": 250.5, "units": [`
-      + `{"number": 3, "capacity_mw": 50, "command": ["a"], "cost": [{"mw": 50, "price": 60}]},`
-      + `{"number": 1, "capacity_mw": 100, "command": ["a"],`
-      + `"cost": [{"mw": 40, "price": 30}, {"mw": 60, "price": 20}]},`
-      + `{"number": 2, "capacity_mw": 80, "command": ["a"],`
-      + `"cost": [{"mw": 80, "price": 25.25}]}]}}`,
+    header(TestGame {
+      demand_mw: [120, 200, 130],
+      price_cap: "300",
+      trip_penalty: "250.5",
+      units: [
+        TestUnit { number: 3, capacity_mw: 50, command: "a", cost: "50@60" },
+        TestUnit { number: 1, capacity_mw: 100, command: "a", cost: "40@30 60@20" },
+        TestUnit { number: 2, capacity_mw: 80, command: "a", cost: "80@25.25" },
+      ],
+    }),
     round(1, "25.25", [
       (3, "50@60", 0, "online"),
       (1, "60@20 40@30", 60, "online"),
@@ -73,13 +76,9 @@ test "a unit that isn't in the game has no statement" {
 
 test "an older recording is scored, exactly, as far as it goes" {
   capacities = [(4, 10), (2, 1_000_000_000), (3, 10), (1, 10), (5, 20)]
-  units = capacities.map(((number, mw)) => {
-    "\{\"number\": {number}, \"capacity_mw\": {mw}, \"command\": [\"agent\"]}"
-  })
-
+  units = capacities.map(((number, capacity_mw)) => TestUnit { number, capacity_mw })
   recorded = [
-    `{"game": {"bid_window_ms": 500, "demand_mw": [1000000000, 30, 10], `
-      + "\"units\": [{units.join(",")}]}}",
+    header(TestGame { demand_mw: [1_000_000_000, 30, 10], units }),
     round(1, "1000000000000.01", [
       (4, none, 0, "silent"),
       (2, "1000000000@1000000000000.01", 1_000_000_000, "online"),

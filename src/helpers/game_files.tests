@@ -62,6 +62,11 @@ fn TestUnit.json(self, before_cost: Str) -> Text {
 
 fn field(name: Str, value: Str) -> Text { "\"{name}\": {value}" }
 
+// Units with no costs, numbered from 1.
+pub fn plain_units(count: Size, capacity_mw: Int = 100) -> List<TestUnit> {
+  List.filled_by(count, i => TestUnit { number: i + 1, capacity_mw })
+}
+
 // Returns the message with which a game file is refused.
 pub fn problem_with(file: Str) -> Text {
   _ = game.parse(file) catch e { return "{e}" }

@@ -1,6 +1,10 @@
 // Writes recordings by hand.
+import ./game_files { TestGame }
 
 pub fn file_of(lines: [Text]) -> Text { lines.map(line => "{line}\n").join("") }
+
+// A recording's first line.
+pub fn header(game: TestGame) -> Text { "\{\"game\": {game.file()}}" }
 
 // A recording's line for one interval. Each unit has its number, the blocks that it bid if it wrote
 // anything, its dispatch and its status.
