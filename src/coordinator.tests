@@ -1,37 +1,14 @@
-import exec { FakeExec, FakeStreams, Script, ScriptStep, Scripts }
+import exec { FakeExec, FakeStreams, Scripts }
 import system
 import tasks
 import ./agents { AgentProcesses }
 import ./game { Player }
 import ./report { PrintedReport }
+import ./helpers/conduct { Conduct, scripts_for }
 
 with Exec, Scripts = FakeExec.new(), Net = FakeStreams.new()
 with Fs, Disk, FileInfo, FileControl = system.FakeDisk.new()
 with Console, Stdout = system.FakeStdout.new(), Report = PrintedReport {}
-
-// How an agent behaves, and the status that this earns it.
-table Conduct      | status: Str {
-  prompt           | "online"
-  slow             | "online"
-  silent           | "silent"
-  late             | "silent"
-  garbled          | "garbled"
-  crashes          | "crashed"
-  bids_and_crashes | "crashed"
-}
-
-// The window is 500 ms.
-fn Conduct.steps(self, interval: Int, bid: Str) -> List<ScriptStep> {
-  forecast = ScriptStep.read_until("forecast {interval}")
-  match self {
-    :prompt => [forecast, :stdout(bid)]
-    :slow => [forecast, :sleep(400ms), :stdout(bid)]
-    :silent | :crashes => [forecast]
-    :late => [forecast, :sleep(550ms), :stdout(bid)]
-    :garbled => [forecast, :stdout("bid {interval} lots\n")]
-    :bids_and_crashes => [forecast, :stdout(bid), :sleep(100ms)]
-  }
-}
 
 // Sets up a two-interval game in which each agent behaves as given, and then bids promptly. A lower
 // unit number bids a lower price.
@@ -39,13 +16,9 @@ fn game_with(conducts: [Conduct]) -> Game {
   var units = List<Player>()
   for index, conduct in conducts {
     number = index + 1
-    first = conduct.steps(1, "bid 1 100@{number}\n")
-    second = Conduct.prompt.steps(2, "bid 2 100@{number}\n") + [:read_to_end]
-    if conduct.status == "crashed" {
-      Exec.register_once("agent{number}", Script { steps: first, code: 1 })
-      Exec.register("agent{number}", Script { steps: second })
-    } else {
-      Exec.register("agent{number}", Script { steps: first + second })
+    blocks = "100@{number}"
+    for script in scripts_for([(conduct, blocks), (:prompt, blocks)], crash_code: 1) {
+      Exec.register_once("agent{number}", script)
     }
 
     units.push(Player { number, capacity_mw: 100, command: ["agent{number}"] })

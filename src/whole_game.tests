@@ -1,29 +1,11 @@
 // Plays generated games through the real main, and compares what the agents hear and what the
 // instructor reads with a plain model of the spec. The model shares no code with the program.
-import exec { Script, ScriptStep }
 import server/scenarios { CommandResult, run_command }
-import ./main
+import ./helpers/commands { with_game }
+import ./helpers/conduct { Conduct, scripts_for }
+import ./helpers/game_files { TestGame, TestUnit }
 
 with scenarios
-
-// What an agent does in an interval, the status that this earns it, and whether it's left running.
-table Conduct      | status: Str | survives: Bool {
-  prompt           | "online"    | true
-  slow             | "online"    | true
-  stutters         | "online"    | true
-  chatty           | "online"    | true
-  silent           | "silent"    | true
-  late             | "silent"    | true
-  late_in_part     | "silent"    | true
-  omits_line_feed  | "silent"    | true
-  starts_another   | "online"    | true
-  garbles          | "garbled"   | true
-  bids_twice       | "garbled"   | true
-  overbids         | "garbled"   | true
-  floods           | "garbled"   | false
-  crashes          | "crashed"   | false
-  bids_and_crashes | "crashed"   | false
-}
 
 // These ranges are small, so that ties, exact fits and shortfalls are common.
 type Quantity = Int where 0 <= it <= 4
@@ -73,19 +55,20 @@ fn Turn.status(self, terms: Terms) -> Str {
   if has_bid and is_above_cap { "garbled" } else { @conduct().status }
 }
 
-fn game_file(demands: [Demand], terms: Terms) -> Text {
+fn game_of(demands: [Demand], terms: Terms) -> TestGame {
   players = List.filled_by(units.size, index => {
-    (number, capacity) = units[index]
-    blocks = terms.cost_blocks(index).map(((mw, price)) => "\{\"mw\": {mw}, \"price\": {price}}")
-    cost = if terms.costs is none { "" } else { ", \"cost\": [{blocks.join(",")}]" }
-    "\{\"number\": {number}, \"capacity_mw\": {capacity}, \"command\": [\"agent{number}\"]{cost}}"
+    (number, capacity_mw) = units[index]
+    blocks = terms.cost_blocks(index).map(((mw, price)) => "{mw}@{price}").join(" ")
+    TestUnit { number, capacity_mw, command: "agent{number}", cost: terms.costs.map(_ => blocks) }
   })
 
-  var file = "\{\"bid_window_ms\": 500, \"demand_mw\": {demands}, \"units\": [{players.join(",")}]"
-  if terms.cap is some(cap) { file.add(", \"price_cap\": {cap}") }
-  if terms.penalty is some(penalty) { file.add(", \"trip_penalty\": {penalty}") }
-  if terms.adder is some(adder) { file.add(", \"scarcity_adder\": {adder}") }
-  file + "}"
+  TestGame {
+    demand_mw: demands.map(demand => Int(demand)),
+    price_cap: terms.cap.map(cap => "{cap}"),
+    trip_penalty: terms.penalty.map(penalty => "{penalty}"),
+    scarcity_adder: terms.adder.map(adder => "{adder}"),
+    units: players,
+  }
 }
 
 fn Terms.greeting(self, index: Int) -> List<Text> {
@@ -96,40 +79,12 @@ fn Terms.greeting(self, index: Int) -> List<Text> {
   lines
 }
 
-fn Turn.steps(self, interval: Int) -> List<ScriptStep> {
-  bid = "bid {interval} " + @blocks.map(((mw, price)) => "{mw}@{price}").join(" ")
-  answer = ScriptStep.stdout("{bid}\n")
-  match @conduct() {
-    :prompt => [answer]
-    :slow => [:sleep(400ms), answer]
-    :stutters => [:stdout(bid[..2]), :sleep(50ms), :stdout("{bid[2..]}\r\n")]
-    :chatty => [:stderr("thinking\n"), :stdout("\n".repeat(600)), answer]
-    :silent | :crashes => []
-    :late => [:sleep(550ms), answer]
-    :late_in_part => [:stdout(bid[..2]), :sleep(550ms), :stdout("{bid[2..]}\n")]
-    :omits_line_feed => [:stdout(bid)]
-    :starts_another => [answer, :stdout(bid)]
-    :garbles => [answer, :stdout("oops\n")]
-    :bids_twice => [answer, answer]
-    :overbids => [:stdout("{bid} 13@0\n")]
-    :floods => [answer, :stdout("\n".repeat(1001)), :sleep(1h)]
-    :bids_and_crashes => [answer, :sleep(100ms)]
-  }
-}
+fn Turn.bid(self) -> Text { @blocks.map(((mw, price)) => "{mw}@{price}").join(" ") }
 
-// Registers a script for each time that the unit's agent will be started.
 fn script_agent(number: Int, turns: [Turn]) {
-  var steps = List<ScriptStep>()
-  for index, turn in turns {
-    steps.push(:read_until("forecast {index + 1}"))
-    steps.append(turn.steps(index + 1))
-    if not turn.conduct().survives {
-      Exec.register_once("agent{number}", Script { steps })
-      steps.clear()
-    }
+  for script in scripts_for(turns.map(turn => (turn.conduct(), turn.bid())), crash_code: 0) {
+    Exec.register_once("agent{number}", script)
   }
-
-  Exec.register_once("agent{number}", Script { steps: steps + [:read_to_end] })
 }
 
 data Cleared { outputs: List<Int>, dollars: Int, price: Text, summary: Text }
@@ -231,8 +186,7 @@ fn heard_by(number: Int) -> List<Text> {
 
 fn check_game(demands: [Demand], turns: [[Turn; 3]], terms: Terms = Terms {}) {
   results = List.filled_by(demands.size, i => model(i + 1, demands[i], turns[i], terms))
-  files: [(Str, [u8])] = [("game.json", game_file(demands, terms))]
-  scenarios.run(main.main, autostart: false, files: files, () => {
+  with_game(game_of(demands, terms).file(:amounts_last), () => {
     for index, (number, _) in units { script_agent(number, turns.map(row => row[index])) }
 
     live = run_command("run game.json --record r.jsonl")
