@@ -31,6 +31,15 @@ test "a mistyped name in the game file is reported where it was written" with sc
         + `"fine": 7, "units": []}`,
       "line 1: the name at column 87 isn't allowed here",
     ),
+    (
+      [
+        `{"bid_window_ms": 500, "demand_mw": [60],`,
+        `  "price\u005fcap": "1e15", "trip_penalty": null, "fi\"ne": 7,`,
+        `  "units": []}`,
+        "",
+      ].join("\n"),
+      "line 2: the name at column 51 isn't allowed here",
+    ),
   )
   with_game(file, () => {
     expect run_command("run game.json --record r.jsonl")

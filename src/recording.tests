@@ -2,9 +2,13 @@
 // src/cut_or_damaged_recording.tests.
 import exec { Script }
 import tasks
-import server/scenarios { CommandResult, main_host, read_file, run_command, start_command }
+import server/scenarios {
+  CommandResult, main_host, read_file, run_command, start_command, write_file,
+}
 import ./helpers/commands { play_game, with_game }
-import ./helpers/game_files { TestGame, coal_alone, coal_and_gas, coal_and_gas_with_costs }
+import ./helpers/game_files {
+  TestGame, coal_alone, coal_and_gas, coal_and_gas_with_costs, seven_and_three,
+}
 
 with scenarios
 
@@ -37,6 +41,15 @@ test "a file is never overwritten by a recording" {
     expect result.exit_code == 2 and result.stderr.contains("exists")
     expect read_file("game.json") == coal_and_gas.file()
     expect Exec.calls.is_empty()
+  })
+}
+
+test "an earlier recording is left as it was" {
+  with_game(seven_and_three.file() + "\n", () => {
+    write_file("r.jsonl", "last week's game\n")
+    result = run_command("run game.json --record r.jsonl")
+    expect result.exit_code == 2 and result.stdout == "" and result.stderr.contains("r.jsonl")
+    expect read_file("r.jsonl") == "last week's game\n" and Exec.calls.is_empty()
   })
 }
 

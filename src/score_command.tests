@@ -2,7 +2,7 @@
 import exec { Script }
 import server/scenarios { CommandResult, run_command }
 import ./helpers/commands { play_game, run_on, with_game }
-import ./helpers/game_files { TestGame, TestUnit, coal_and_gas_with_costs }
+import ./helpers/game_files { TestGame, TestUnit, coal_and_gas_with_costs, seven_and_three }
 import ./helpers/recording_lines { file_of, header, round }
 
 with scenarios
@@ -121,6 +121,24 @@ test "the benchmark covers only the intervals that were recorded" {
   expect result.stderr == "coordinator: only {intervals} of 3 intervals were recorded\n"
 }
 
+test "a recording with no intervals is scored as all zeros, with every unit ranked 1" {
+  recorded = file_of([header(seven_and_three)])
+  notice = "coordinator: only 0 of 2 intervals were recorded\n"
+  expect run_on(recorded, "score r.jsonl") == CommandResult {
+    stdout: """
+      rank,unit,trips,mwh,revenue,cost,penalty,profit,benchmark,gain
+      1,3,0,0,0.00,0.00,0.00,0.00,0.00,0.00
+      1,7,0,0,0.00,0.00,0.00,0.00,0.00,0.00
+      total,,0,0,0.00,0.00,0.00,0.00,0.00,0.00
+
+      """,
+    stderr: notice,
+  }
+
+  expect run_on(recorded, "score r.jsonl --unit 9")
+    == CommandResult { exit_code: 2, stderr: "{notice}coordinator: unit 9 isn't in the game\n" }
+}
+
 test "a game in which every unit trips is scored" {
   with_game(TestGame { ..coal_and_gas_with_costs, demand_mw: [40] }.file(:compact), () => {
     Exec.register("gas", Script { steps: [] })
@@ -154,4 +172,13 @@ test "a recording that can't be trusted gets no table, only the replay's message
   result = run_on(file_of(recorded), "score {file}{each("", " --unit 2", " --unit 4")}")
   expect result.exit_code == code and result.stderr.contains(complaint)
   expect result == CommandResult { ..run_on(file_of(recorded), "replay {file}"), stdout: "" }
+}
+
+test "damage is reported before a unit that isn't in the game" {
+  first = round(1, "20.0", [(7, "100@20", 60, "online"), (3, "100@30", 0, "online")])
+  expect run_on(file_of([header(seven_and_three), first, first]), "score r.jsonl --unit 9")
+    == CommandResult {
+      exit_code: 1,
+      stderr: "coordinator: r.jsonl: line 3 is damaged: interval 1 doesn't belong there\n",
+    }
 }

@@ -107,6 +107,12 @@ pub const two_sleepers = TestGame {
   ],
 }
 
+pub const seven_and_three = TestGame {
+  demand_mw: [60, 80],
+  trip_penalty: "100",
+  units: [TestUnit { number: 7, cost: "100@20" }, TestUnit { number: 3, cost: "100@30" }],
+}
+
 // Tests of reading a game file spoil these two, by replacing a part of their text.
 pub const valid = TestGame {
   demand_mw: [120, 0],
