@@ -3,6 +3,7 @@
 import json { Json }
 import scan
 import ./dispatch { Block, Megawatts, Price, UnitNumber }
+import ./json_syntax
 
 // Intervals are numbered from 1.
 pub type Interval = Int where it >= 1
@@ -50,9 +51,7 @@ fn Player.costs_at_most(self, price_cap: Price?) -> Bool {
 
 // A misspelled field is an error, so that it can't silently change a game.
 pub fn parse(contents: [u8]) -> Game {
-  // This checks only the syntax, since `decode_strict` can say which field is at fault.
-  options = json.Options { max_depth: 1, allow_duplicates: true, keep_deeper_raw: true }
-  _ = json.parse_with(contents, options)
+  json_syntax.check(contents)
   json.decode_strict<Game>(respelled(contents.utf8() else panic("JSON is UTF-8")))
 }
 

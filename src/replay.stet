@@ -2,6 +2,7 @@
 import io
 import json { Json }
 import ./game { Game, Interval }
+import ./json_syntax
 import ./market
 import ./protocol { Forecast }
 import ./recording { Header, Round }
@@ -72,7 +73,7 @@ pub fn replay(path: Path) -> Findings {
     is_due = interval <= game.demand_mw.size
 
     // Nobody was told the result of an interval whose line wasn't finished.
-    if is_due and not has_line_feed and has_syntax_error(line) {
+    if is_due and not has_line_feed and json_syntax.has_error(line) {
       // At a terminal, more can follow the end of the input.
       if input.read_until('\n') is not none {
         fail Damaged { line: interval + 1, why: "it's cut short, but isn't the last" }
@@ -125,13 +126,6 @@ fn rerun(game: Game, round: Round) -> Bool {
 
 fn report_mismatch(interval: Interval) {
   Log.line("coordinator: interval {interval}: the recorded instructions differ from the replay's")
-}
-
-// A repeated name or deep nesting is still JSON, though `decode` refuses it.
-fn has_syntax_error(text: [u8]) -> Bool {
-  options = json.Options { allow_duplicates: true, keep_deeper_raw: true }
-  _ = json.parse_with(text, options) catch e { return e.cause is :not_json }
-  false
 }
 
 fn decode<T: Json + Owned>(text: [u8], line: Int) -> T {
