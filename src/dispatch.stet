@@ -11,6 +11,7 @@ pub type Price = Decimal(2)
 
 pub type UnitNumber = Int where it >= 1
 
+// A game file's costs are made of these, so src/game.stet's `amount_fields` names each amount here.
 pub data Block is Json { mw: Megawatts, price: Price }
 
 // A unit as it stands when bidding has closed. Its bid is none if it has tripped.

@@ -1,9 +1,9 @@
 // The instructor's game file: who plays, what the demand is, how long agents have to bid, and the
 // amounts that the price and the score are worked out from.
 import json { Json }
-import scan
 import ./dispatch { Block, Megawatts, Price, UnitNumber }
 import ./json_syntax
+import ./respelling { respelled }
 
 // Intervals are numbered from 1.
 pub type Interval = Int where it >= 1
@@ -31,6 +31,10 @@ pub type Players = List<Player>
     every j in 0..i { it[i].number != it[j].number }
   }, "two units have the same number"
 
+// The names of the amounts in Game and in Block, which may be written in quotes. A new amount has
+// to be added here, and a test fails until it is.
+const amount_fields: List<Text> = ["price_cap", "trip_penalty", "scarcity_adder", "price"]
+
 pub data Game is Json {
   bid_window_ms: WindowMs,
   demand_mw: List<Megawatts>,  // one for each interval
@@ -52,70 +56,6 @@ fn Player.costs_at_most(self, price_cap: Price?) -> Bool {
 // A misspelled field is an error, so that it can't silently change a game.
 pub fn parse(contents: [u8]) -> Game {
   json_syntax.check(contents)
-  json.decode_strict<Game>(respelled(contents.utf8() else panic("JSON is UTF-8")))
-}
-
-const amount_fields: List<Text> = ["price_cap", "trip_penalty", "scarcity_adder", "price"]
-
-// An amount in quotes may be spelled as in a bid, which `decode_strict` doesn't allow. This takes
-// valid JSON, and makes each such amount a number. The decoder's messages give lines and columns in
-// the result, so the layout is kept, and whatever is respelled is padded to its old width.
-fn respelled(file: Str) -> Text {
-  var input = scan.new(file), output = "", field = ""
-  loop {
-    between = input.eat_until('"')
-    output.add(between)
-    if input.is_at_end() { return output }
-
-    written = eat_string(edit input)
-    text = json.unquote(written) else panic("the syntax has been checked")
-    if input.rest.trim_start().starts_with(":") {
-      if written.has('\\') {
-        output.add(plain_name(text).pad_end(written.size))
-      } else {
-        output.add(written)
-      }
-
-      field = text
-    } else if between.trim() == ":"
-        and amount_fields.has(field)
-        and Price.read(text) is some(amount) {
-      output.add(short_number(amount).pad_end(written.size))
-    } else {
-      output.add(written)
-    }
-  }
-}
-
-// Consumes a JSON string, and returns it with its quotes.
-fn eat_string(edit input: scan.Scanner) -> Text {
-  start = input.offset()
-  _ = input.next()
-  while input.next() is some(char) and char != '"' {
-    if char == '\\' { _ = input.next() }
-  }
-
-  input.text_since(start)
-}
-
-// The decoder shows a name's escapes as they're written, so this drops those that aren't needed. It
-// also takes \" for a name's opening quote, so that becomes \u0022. Such a name grows, but it's
-// never allowed, so nothing after it is reported.
-fn plain_name(name: Str) -> Text {
-  quoted = json.quote(name)
-  inside = quoted[1..quoted.size - 1].replace(`\"`, `\u0022`)
-  "\"{inside}\""
-}
-
-// Returns a JSON number such as 25e-1, which is never wider than any spelling of it in quotes.
-fn short_number(amount: Price) -> Text {
-  if amount == 0 { return "0" }
-
-  var digits = amount.units, exponent = -2
-  while digits % 10 == 0 {
-    digits /= 10
-    exponent += 1
-  }
-
-  "{digits}e{exponent}"
+  file = contents.utf8() else panic("JSON is UTF-8")
+  json.decode_strict<Game>(respelled(file, amount_fields))
 }

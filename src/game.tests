@@ -68,3 +68,25 @@ test "a mistake in the costs or the penalty is pointed out, by its field" {
   )
   expect problem_with(with_costs.replace(from, to)).contains(complaint)
 }
+
+// An amount is the only kind of number that's encoded with a decimal point.
+fn names_of_amounts(object: json.Node) -> List<Text> {
+  var names = List<Text>()
+  for member in object.entries() {
+    if member.value.as_float() is not none and member.value.json().has('.') {
+      names.push(member.name)
+    }
+  }
+
+  names
+}
+
+test "amount_fields names every amount that a game can hold" (
+  game: Game,
+  player: Player,
+  block: Block,
+) {
+  for encoded in [json.encode(game), json.encode(player), json.encode(block)] {
+    for name in names_of_amounts(json.parse(encoded).root()) { expect amount_fields.has(name) }
+  }
+}
