@@ -6,7 +6,7 @@ import ./agents { AgentProcesses, Agents }
 import ./coordinator
 import ./dispatch { UnitNumber }
 import ./game
-import ./recording { Recorder }
+import ./recording { ReadError, Reader, Recorder }
 import ./replay
 import ./report { PrintedReport, Report }
 import ./score { Scorer }
@@ -74,6 +74,11 @@ fn run_game(game_file: Path, recording_file: Path) -> u8 {
 fn run_replay(recording_file: Path) -> u8 {
   claim never uses programs
 
+  // The game that's replayed is the one in the recording's first line.
+  claim before replay.rerun(game, _) {
+    any recording.decode<recording.Header> returned header { game == header.game }
+  }
+
   // However a replay ends, it has reported every interval that it found to differ, and no other.
   claim after replay.rerun(_, round) returned false {
     replay.report_mismatch(round.interval) called
@@ -88,23 +93,25 @@ fn run_replay(recording_file: Path) -> u8 {
     replay.replay returned _ and replay.rerun never returned false
   }
 
-  findings = replay.replay(recording_file) catch e {
-    return match e {
-      io.Error(problem) => io.report(2, "coordinator: {problem}")
-      replay.Damaged(problem) => io.report(1, "coordinator: {recording_file}: {problem}")
-    }
-  }
-
-  if findings.cut_line is some(line) {
+  var reader = Reader.open(recording_file) catch e { return report_read_error(recording_file, e) }
+  mismatches = replay.replay(edit reader) catch e { return report_read_error(recording_file, e) }
+  if reader.cut_line is some(line) {
     Log.line("coordinator: line {line} was cut short, and is ignored")
   }
 
-  (recorded, planned) = (findings.recorded_intervals, findings.planned_intervals)
+  (recorded, planned) = (reader.intervals, reader.game.demand_mw.size)
   if recorded < planned {
     Log.line("coordinator: only {recorded} of {planned} intervals were recorded")
   }
 
-  if findings.mismatches.is_empty() { 0 } else { 1 }
+  if mismatches.is_empty() { 0 } else { 1 }
+}
+
+fn report_read_error(recording_file: Path, problem: ReadError) -> u8 {
+  match problem {
+    :unreadable(cause) => io.report(2, "coordinator: {cause}")
+    :damaged(damage) => io.report(1, "coordinator: {recording_file}: {damage}")
+  }
 }
 
 fn run_score(recording_file: Path, unit: UnitNumber?) -> u8 {
