@@ -6,10 +6,11 @@ import ./agents { AgentProcesses, Agents }
 import ./coordinator
 import ./dispatch { UnitNumber }
 import ./game
-import ./recording { ReadError, Reader, Recorder }
+import ./market { Outcome }
+import ./recording { Header, ReadError, Reader, Recorder }
 import ./replay
 import ./report { PrintedReport, Report }
-import ./score { Scorer }
+import ./score { Scoresheet }
 
 // Runs a market game in which agent programs bid for generating units.
 data Options { command: Subcommand }
@@ -71,13 +72,59 @@ fn run_game(game_file: Path, recording_file: Path) -> u8 {
   0
 }
 
+// The game that's replayed or scored is the one in the recording's first line.
+claim before replay.rerun(game, _, _) {
+  any recording.decode<Header> returned header { game == header.game }
+}
+
 fn run_replay(recording_file: Path) -> u8 {
   claim never uses programs
+  claim if result == 0 { replay_all returned 0 }
 
-  // The game that's replayed is the one in the recording's first line.
-  claim before replay.rerun(game, _) {
-    any recording.decode<recording.Header> returned header { game == header.game }
+  // Each interval that's rerun is logged once, as it was worked out again.
+  claim report.declare.calls.size == replay.rerun.calls.size
+  claim before report.declare(declared) {
+    last market.clear returned outcome
+      and declared == outcome
+      and report.declare.calls.size + 1 == market.clear.calls.size
   }
+
+  var reader = Reader.open(recording_file) catch e { return report_read_error(recording_file, e) }
+  replay_all(recording_file, edit reader, outcome => report.declare(outcome))
+}
+
+fn run_score(recording_file: Path, unit: UnitNumber?) -> u8 {
+  claim never uses programs
+
+  // Only a recording that was replayed without a fault is scored.
+  claim before Scoresheet.lines(_) { replay_all(recording_file) returned 0 }
+  claim every replay_all returned code { code == 0 or result == code }
+  claim every report_read_error returned code { result == code }
+
+  // Each interval that's rerun is added to the score once, as it was worked out again.
+  claim Scoresheet.add.calls.size == replay.rerun.calls.size
+  claim before Scoresheet.add(_, added) {
+    last market.clear returned outcome
+      and added == outcome
+      and Scoresheet.add.calls.size + 1 == market.clear.calls.size
+  }
+
+  var reader = Reader.open(recording_file) catch e { return report_read_error(recording_file, e) }
+  var sheet = Scoresheet.new(reader.game, statement_for: unit)
+  code = replay_all(recording_file, edit reader, outcome => sheet.add(outcome))
+  if code != 0 { return code }
+
+  lines = sheet.lines() catch e {
+    return io.report(2, "coordinator: unit {e.number} isn't in the game")
+  }
+
+  for line in lines { Console.line(system.unquoted_line(line)) }
+  0
+}
+
+// Replays a recording that has just been opened, prints any notices and returns the exit code.
+fn replay_all(recording_file: Path, edit reader: Reader, handle: fn(Outcome)) -> u8 {
+  proved require reader.intervals == 0 and reader.cut_line is none
 
   // However a replay ends, it has reported every interval that it found to differ, and no other.
   claim after replay.rerun(_, round) returned false {
@@ -93,8 +140,10 @@ fn run_replay(recording_file: Path) -> u8 {
     replay.replay returned _ and replay.rerun never returned false
   }
 
-  var reader = Reader.open(recording_file) catch e { return report_read_error(recording_file, e) }
-  mismatches = replay.replay(edit reader) catch e { return report_read_error(recording_file, e) }
+  mismatches = replay.replay(edit reader, handle) catch e {
+    return report_read_error(recording_file, e)
+  }
+
   if reader.cut_line is some(line) {
     Log.line("coordinator: line {line} was cut short, and is ignored")
   }
@@ -112,25 +161,4 @@ fn report_read_error(recording_file: Path, problem: ReadError) -> u8 {
     :unreadable(cause) => io.report(2, "coordinator: {cause}")
     :damaged(damage) => io.report(1, "coordinator: {recording_file}: {damage}")
   }
-}
-
-fn run_score(recording_file: Path, unit: UnitNumber?) -> u8 {
-  claim never uses programs
-
-  // Only a recording that was replayed without a fault is scored.
-  claim before score.Scoresheet.lines(_) { run_replay(recording_file) returned 0 }
-  claim every run_replay returned code { code == 0 or result == code }
-
-  var scorer = Scorer.new(statement_for: unit)
-  with Report = edit scorer {
-    code = run_replay(recording_file)
-    if code != 0 { return code }
-  }
-
-  lines = scorer.finish().lines() catch e {
-    return io.report(2, "coordinator: unit {e.number} isn't in the game")
-  }
-
-  for line in lines { Console.line(system.unquoted_line(line)) }
-  0
 }

@@ -74,6 +74,11 @@ pub fn Reader.open(path: Path) -> Reader {
 
 // Returns the next interval, or none if the recording has no more.
 pub fn Reader.next(edit self) -> Round? {
+  // The intervals come in order, and none is beyond the game's last.
+  claim if succeeds and result is some(round) {
+    round.interval == @intervals == old @intervals + 1 and @intervals <= @game.demand_mw.size
+  }
+
   interval = @intervals + 1
   line_number = interval + 1
   is_due = interval <= @game.demand_mw.size

@@ -1,15 +1,14 @@
 // Reruns a recorded game. It starts no agent, and doesn't wait for any deadline.
 import io
 import ./game { Game, Interval }
-import ./market
+import ./market { Outcome }
 import ./protocol { Forecast }
 import ./recording { Reader, Round }
-import ./report { Report }
 
-// Declares each interval as the game did, up to the end of the recording or its first damaged line.
-// Returns those whose recorded instructions don't follow from their events. Each of them is also
-// reported at once, since a later line may fail.
-pub fn replay(edit reader: Reader) -> List<Interval> {
+// Passes each interval's outcome to `handle`, up to the end of the recording or its first damaged
+// line. Returns the intervals whose recorded instructions don't follow from their events. Each of
+// those is also reported at once, since a later line may fail.
+pub fn replay(edit reader: Reader, handle: fn(Outcome)) -> List<Interval> {
   proved require reader.intervals == 0 and reader.cut_line is none
 
   // It reads to the end of the file, and reruns every interval as read, in the recording's game.
@@ -34,7 +33,6 @@ pub fn replay(edit reader: Reader) -> List<Interval> {
     every rerun(_, round) returned agrees { result.has(round.interval) == not agrees }
   }
 
-  Report.replaying(reader.game)
   var mismatches = List<Interval>()
   while reader.next() is some(round) {
     invariant every interval in mismatches { interval <= reader.intervals }
@@ -42,7 +40,7 @@ pub fn replay(edit reader: Reader) -> List<Interval> {
       earlier.interval <= reader.intervals and mismatches.has(earlier.interval) == not agrees
     }
 
-    if not rerun(reader.game, round) {
+    if not rerun(reader.game, round, handle) {
       report_mismatch(round.interval)
       mismatches.push(round.interval)
     }
@@ -52,7 +50,7 @@ pub fn replay(edit reader: Reader) -> List<Interval> {
 }
 
 // Returns whether the round's events lead to the instructions that were recorded.
-fn rerun(game: Game, round: Round) -> Bool {
+fn rerun(game: Game, round: Round, handle: fn(Outcome)) -> Bool {
   proved require round.interval <= game.demand_mw.size
 
   // Every part of every instruction counts, including its price and its trip.
@@ -64,15 +62,9 @@ fn rerun(game: Game, round: Round) -> Bool {
       and result == (outcome.instructions == round.instructions)
   }
 
-  // What's logged is what was worked out again.
-  claim report.declare.calls.size == 1
-  claim before report.declare(declared) {
-    any market.clear returned outcome { declared == outcome }
-  }
-
   forecast = Forecast { interval: round.interval, demand: game.demand_mw[round.interval - 1] }
   outcome = market.clear(game, forecast, round.events)
-  report.declare(outcome)
+  handle(outcome)
   outcome.instructions == round.instructions
 }
 

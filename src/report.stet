@@ -3,14 +3,11 @@ import logging
 import system { unquoted_line }
 import ./bidding { Bid, Trip }
 import ./dispatch { UnitNumber }
-import ./game { Game, Interval }
+import ./game { Interval }
 import ./market { Outcome }
 import ./protocol { price_text }
 
 pub port Report {
-  // A replay names its game before it declares any interval.
-  replaying(game: Game)
-
   bid(interval: Interval, unit: UnitNumber, bid: Bid)
   trip(interval: Interval, unit: UnitNumber, trip: Trip)
   result(outcome: Outcome)
@@ -35,8 +32,6 @@ pub fn declare(outcome: Outcome) {
 pub data PrintedReport {}
 
 pub PrintedReport is Report {
-  fn replaying(self, _game: Game) {}
-
   fn bid(self, interval: Interval, unit: UnitNumber, bid: Bid) {
     log(:info, "bid", interval, [
       ("unit", "{unit}"),

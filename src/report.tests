@@ -1,5 +1,5 @@
 import ./bidding { Action, Event }
-import ./game { Player }
+import ./game { Game, Player }
 import ./protocol { Forecast }
 
 // Returns the log of interval 2, in a game of two 100 MW units.

@@ -1,33 +1,9 @@
 // Adds up a replayed game's intervals, and writes its score as comma-separated values.
-import ./bidding { Bid, Trip }
 import ./dispatch { UnitNumber }
-import ./game { Game, Interval }
+import ./game { Game }
 import ./market { Outcome }
 import ./protocol { Instruction, price_text }
-import ./report { Report }
 import ./settlement { Account, Cents }
-
-// Takes the place of the log in a replay, and keeps the score instead.
-pub type Scorer { statement_for: UnitNumber?, sheet: Scoresheet? }
-
-pub fn Scorer.new(statement_for: UnitNumber?) -> Scorer { Scorer { statement_for, sheet: none } }
-
-pub Scorer is Report {
-  fn replaying(edit self, game: Game) {
-    totals = List.filled(game.units.size, Account {})
-    @sheet = Scoresheet { game, totals, statement_for: @statement_for, entries: [] }
-  }
-
-  fn bid(self, _interval: Interval, _unit: UnitNumber, _bid: Bid) {}
-  fn trip(self, _interval: Interval, _unit: UnitNumber, _trip: Trip) {}
-
-  fn result(edit self, outcome: Outcome) {
-    edit sheet = @sheet else panic("a replay names its game first")
-    sheet.add(outcome)
-  }
-}
-
-pub fn Scorer.finish(take self) -> Scoresheet { @sheet else panic("a game has been replayed") }
 
 pub type Scoresheet {
   game: Game,
@@ -36,7 +12,12 @@ pub type Scoresheet {
   entries: List<(Instruction, Account)>,  // that unit's, for each interval
 } where totals.size == game.units.size
 
-fn Scoresheet.add(edit self, outcome: Outcome) {
+pub fn Scoresheet.new(take game: Game, statement_for: UnitNumber?) -> Scoresheet {
+  totals = List.filled(game.units.size, Account {})
+  Scoresheet { game, totals, statement_for, entries: [] }
+}
+
+pub fn Scoresheet.add(edit self, outcome: Outcome) {
   for i, account in settlement.settle(@game, outcome) {
     @totals[i].add(account)
     instruction = outcome.instructions[i]
