@@ -53,7 +53,9 @@ spec fn carries(event: Event, bid: Bid) -> Bool {
 }
 
 pub fn standing(window: Window, player: Player, events: [Event]) -> Standing {
-  // A unit is online only on a bid that its own agent made in time, for this interval.
+  // A unit is online only on a bid that its own agent made in time, for this interval and within
+  // its capacity. The exact claims below imply this and the next. These two stay because they use
+  // none of the spec functions, so they would catch a slip that those shared with the code.
   claim if result is :bid(bid) {
     bid.blocks.sum(block => block.mw) <= player.capacity_mw and any event in events {
       event.unit == player.number
@@ -68,22 +70,13 @@ pub fn standing(window: Window, player: Player, events: [Event]) -> Standing {
     every block in bid.blocks { block.price <= cap }
   }
 
-  // A crash trips it even if it has bid.
-  claim every event in events {
-    if event.unit == player.number and event.action is :ended(_) { result is :tripped(_) }
-  }
-
-  // So does anything garbled.
-  claim every event in events {
-    if is_garbled(window, player, event) { result is :tripped(_) }
-  }
-
   // The blocks that are accepted are those in its answer.
   claim every event in events {
     if result is :bid(bid) and is_answer(window, player, event) { carries(event, bid) }
   }
 
-  // One good bid keeps it online, whatever the other agents do.
+  // It's online exactly when it made one good bid, whatever the other agents do. So a crash or
+  // anything garbled trips it, even if it has bid.
   spec answers = events.count(event => is_answer(window, player, event))
   spec has_garbled = events.any(event => is_garbled(window, player, event))
   spec has_crashed = events.any(event => is_crash(player, event))

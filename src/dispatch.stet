@@ -90,14 +90,12 @@ pub fn dispatch(units: [Unit], demand: Megawatts) -> Dispatch {
     }
   }
 
-  // A unit produces what its blocks were awarded, which is nothing if it has tripped.
+  // A unit produces what its blocks were awarded.
   claim result.outputs.size == units.size
   claim every i, unit in units { result.outputs[i] == awarded_to(result.awards, unit.number) }
 
+  // That's at most what it offered, which is nothing if it has tripped.
   claim every i, unit in units { 0 <= result.outputs[i] <= offered(unit) }
-  claim every i, unit in units {
-    if unit.bid is none { result.outputs[i] == 0 }
-  }
 
   // The price is that of a block in use, and no unit has to sell for less than it asked.
   claim match result.marginal_price {
