@@ -1,5 +1,5 @@
 // Dispatches one interval's bids in merit order.
-part dispatch_proofs
+part dispatch_proofs, cost_proofs
 
 import json { Json }
 
