@@ -18,18 +18,26 @@ pub fn respelled(file: Str, amount_fields: [Text]) -> Text {
 
     written = eat_string(edit input)
     text = json.unquote(written) else panic("the syntax has been checked")
-    is_name = input.rest.trim_start().starts_with(":")
-    is_amount = not is_name and between.trim() == ":" and amount_fields.has(field)
-    if is_name and written.has('\\') {
-      output.add(plain_name(text).pad_end(written.size))
-    } else if is_amount and Price.read(text) is some(amount) {
-      output.add(short_number(amount).pad_end(written.size))
+    if input.rest.trim_start().starts_with(":") {
+      add_name(edit output, written, text)
+      field = text
+    } else if between.trim() == ":" and amount_fields.has(field) {
+      add_amount(edit output, written, text)
     } else {
       output.add(written)
     }
-
-    if is_name { field = text }
   }
+}
+
+fn add_name(edit output: Text, written: Str, name: Str) {
+  if not written.has('\\') { return output.add(written) }
+  output.add(plain_name(name).pad_end(written.size))
+}
+
+// Text that isn't an amount is left for the decoder to refuse.
+fn add_amount(edit output: Text, written: Str, spelling: Str) {
+  amount = Price.read(spelling) else return output.add(written)
+  output.add(short_number(amount).pad_end(written.size))
 }
 
 // Consumes a JSON string, and returns it with its quotes.
