@@ -37,9 +37,10 @@
 - A `price_cap`, `trip_penalty`, `scarcity_adder` or `cost` that's `null` counts as left out.
 - A cost block may be of 0 MW, and its price still can't be above the cap. A unit with no capacity
   may have the cost `[]`, and is then sent the line `cost` alone.
-- For rule 14, only a line feed ends a line. A column counts characters, with a tab as one, and
-  leaves out a byte-order mark. A syntax error on the first line is placed by its byte instead,
-  counted from 0, as in `at byte 8`.
+- For rule 14, lines and columns count from 1, and only a line feed ends a line. A column counts
+  characters, with a tab as one, and leaves out a byte-order mark. A name's column is that of its
+  opening quote. A syntax error on the first line is placed by its byte instead, counted from 0, as
+  in `at byte 8`.
 
 ### Bids and trips
 - A block may be used in part. A block of 0 MW is allowed, and never sets the price.
@@ -54,11 +55,16 @@
 - A crash or a stray line counts against the interval in which it's seen. So an agent that crashes
   on its instruction is tripped in the next interval.
 - If an agent goes wrong in several ways in one interval, the first is the reason for its trip.
+- The trip for a bid above the cap names its highest price, unless the bid is also over capacity.
+  A silent unit's trip says if its last output has no line feed, unless that output is blank.
 
 ### An agent's output
-- An agent that writes over 64 KiB or 1,000 lines to standard output in one interval is tripped as
-  garbled, killed, and started again for the next. Line feeds don't count toward the 64 KiB, and a
-  line that's continued from an earlier interval does.
+- An agent that goes over the limits on output is tripped as garbled, killed, and started again for
+  the next interval. Line feeds don't count toward the 64 KiB, and a line that's continued from an
+  earlier interval does.
+- After a deadline, the word `bid` replaces an unfinished line, however it's split between writes.
+  The old text isn't logged as late, and doesn't count toward the limits on output. Anything else
+  continues the old line, so `bid 1 50@1` before the deadline and `0` after it make a late bid.
 - Only a deadline lets `bid` start a new line. Two bids in one window with no line feed between them
   are one line, even if the first is a late one.
 - Spaces may come before the `bid` that replaces an unfinished line, as before any bid, but a line
@@ -80,13 +86,18 @@
 ### Recordings and scores
 - A recording holds each amount in the form `100.00`, however the game file spelled it.
 - A recording holds lines as they were split in its game. So if an older version joined a bid to an
-  unfinished line, the replay upholds that trip.
+  unfinished line, the replay upholds that trip. An older recording is still logged by today's rule
+  for the reserve, and is scored with no costs or penalty if it has none.
 - An interval is recorded just before its instructions go out. So if a game stops at that moment,
   its replay has one interval that the agents were never told about.
 - For rule 12, the recording's length is checked just before and just after each interval is added.
   So a change that's made after the last interval has been recorded isn't noticed.
 - A last line is taken as cut short whatever it holds, even spaces alone, if it has no line feed,
-  isn't JSON and an interval was due. JSON that repeats a name is still JSON, so that's damage.
-- `score` checks the recording before it looks for `--unit`. So a damaged recording gives exit 1,
-  even for a unit that isn't in the game.
-- A recording with no intervals is scored as all zeros, with every unit ranked 1.
+  isn't JSON and an interval was due. It's ignored with a notice on standard error, and the file is
+  left as it is. A whole line that lacks just its line feed counts.
+- Any other bad line is damage. That includes a cut first line, JSON that repeats a name, text after
+  the final interval, and a game that would be refused as a game file.
+- `score` gives the replay's messages and exit code before it looks for `--unit`. So a damaged
+  recording gives exit 1, even for a unit that isn't in the game.
+- The benchmark covers only the intervals that were recorded. A recording with none is scored as
+  all zeros, with every unit ranked 1.
